@@ -5,12 +5,20 @@ pub module
 must only panic explicitly
 
 import ./format
+import ./routes
+import ./verdicts
 
 pub type Version = format.Version
 pub type Need = format.Need
 pub type Section = format.Section
 pub type Header = format.Header
 pub type Invalid = format.Invalid
+pub type Conversion = routes.Conversion
+pub type Route = routes.Route
+pub type Reader = verdicts.Reader
+pub type Purpose = verdicts.Purpose
+pub type Verdict = verdicts.Verdict
+pub type Refusal = verdicts.Refusal
 
 // Returns the bytes to save for a new payload.
 pub fn wrap(kind: Str, version: Version, payload: [u8], sections: [Section] = []) -> List<u8> {
@@ -19,3 +27,11 @@ pub fn wrap(kind: Str, version: Version, payload: [u8], sections: [Section] = []
 
 // Checks a whole envelope and returns its header, without opening the payload.
 pub fn inspect(saved: [u8]) -> Header fails Invalid { format.decode(saved).header }
+
+// Declares a conversion that keeps all that the payload says.
+pub fn lossless(from: Version, to: Version) -> Conversion {
+  Conversion { from, to, is_lossy: false }
+}
+
+// Declares a conversion that may lose something. It's only used where no lossless route exists.
+pub fn lossy(from: Version, to: Version) -> Conversion { Conversion { from, to, is_lossy: true } }

@@ -1,0 +1,69 @@
+// Decides what a reader may do with an envelope, from its header alone.
+
+import ./format { Header, Need, Section, Version }
+import ./routes { Conversion, Route }
+
+// What a program understands of one kind of payload.
+pub data Reader {
+  kind: Text,
+  // The versions that it can both read and write.
+  versions: List<Version>,
+  // The versions that it can read as they are, but not write.
+  read_only_versions: List<Version> = [],
+  // The names of the sections that it knows.
+  sections: List<Text> = [],
+  conversions: List<Conversion> = [],
+}
+
+// What an envelope is opened for.
+pub type Purpose = reading | rewriting
+
+// Whether a reader may open an envelope for some purpose.
+pub type Verdict = allowed | upgrade_first(Route) | refused(Refusal)
+
+// Why it may not. Each case holds what the envelope has.
+pub type Refusal = wrong_kind(Text) | unknown_section(Text) | no_route(Version)
+
+Refusal is Shown {
+  fn text(self) -> Text {
+    match self {
+      :wrong_kind(kind) => "the envelope holds another kind of payload, {kind}"
+      :unknown_section(name) => "the envelope needs the unknown section {name}"
+      :no_route(version) => "no conversions lead from version {version} to one that can be used"
+    }
+  }
+}
+
+// Says whether this reader may open an envelope for `purpose`, and by which steps.
+pub fn Reader.verdict(self, header: Header, purpose: Purpose) -> Verdict {
+  route = @route(header, purpose) catch refusal { return :refused(refusal) }
+  if route.steps.is_empty() { :allowed } else { :upgrade_first(route) }
+}
+
+// The same decision for code that acts on it. The route is empty if no conversion is needed.
+internal fn Reader.route(self, header: Header, purpose: Purpose) -> Route fails Refusal {
+  if header.kind != @kind { fail :wrong_kind(header.kind) }
+  for section in header.sections {
+    if guards(section.need, purpose) and not @knows(section) { fail :unknown_section(section.name) }
+  }
+
+  route = routes.best_route(@conversions, header.version, @usable_versions(purpose))
+  route else fail :no_route(header.version)
+}
+
+internal fn Reader.knows(self, section: Section) -> Bool { @sections.has(section.name) }
+
+fn Reader.usable_versions(self, purpose: Purpose) -> List<Version> {
+  match purpose {
+    :reading => @versions + @read_only_versions
+    :rewriting => @versions
+  }
+}
+
+// Rewriting starts by reading, so whatever guards reading guards it too.
+table guards(need: Need, purpose: Purpose) -> Bool {
+  :ignorable   | _          => false
+  :for_writing | :reading   => false
+  :for_writing | :rewriting => true
+  :for_reading | _          => true
+}
