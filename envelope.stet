@@ -5,8 +5,8 @@ pub module
 must only panic explicitly
 
 import ./format
+import ./readers
 import ./routes
-import ./verdicts
 
 pub type Version = format.Version
 pub type Need = format.Need
@@ -15,10 +15,13 @@ pub type Header = format.Header
 pub type Invalid = format.Invalid
 pub type Conversion = routes.Conversion
 pub type Route = routes.Route
-pub type Reader = verdicts.Reader
-pub type Purpose = verdicts.Purpose
-pub type Verdict = verdicts.Verdict
-pub type Refusal = verdicts.Refusal
+pub type Reader = readers.Reader
+pub type Purpose = readers.Purpose
+pub type Verdict = readers.Verdict
+pub type Refusal = readers.Refusal
+pub type Content = readers.Content
+pub type Opened = readers.Opened
+pub type NoConverter = readers.NoConverter
 
 // Returns the bytes to save for a new payload.
 pub fn wrap(kind: Str, version: Version, payload: [u8], sections: [Section] = []) -> List<u8> {

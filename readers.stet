@@ -1,6 +1,8 @@
 // Decides what a reader may do with an envelope, from its header alone.
 
-import ./format { Header, Need, Section, Version }
+part opening
+
+import ./format { Header, Invalid, Need, Section, Version }
 import ./routes { Conversion, Route }
 
 // What a program understands of one kind of payload.
@@ -41,7 +43,7 @@ pub fn Reader.verdict(self, header: Header, purpose: Purpose) -> Verdict {
 }
 
 // The same decision for code that acts on it. The route is empty if no conversion is needed.
-internal fn Reader.route(self, header: Header, purpose: Purpose) -> Route fails Refusal {
+fn Reader.route(self, header: Header, purpose: Purpose) -> Route fails Refusal {
   if header.kind != @kind { fail :wrong_kind(header.kind) }
   for section in header.sections {
     if guards(section.need, purpose) and not @knows(section) { fail :unknown_section(section.name) }
@@ -51,7 +53,7 @@ internal fn Reader.route(self, header: Header, purpose: Purpose) -> Route fails 
   route else fail :no_route(header.version)
 }
 
-internal fn Reader.knows(self, section: Section) -> Bool { @sections.has(section.name) }
+fn Reader.knows(self, section: Section) -> Bool { @sections.has(section.name) }
 
 fn Reader.usable_versions(self, purpose: Purpose) -> List<Version> {
   match purpose {

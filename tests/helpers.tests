@@ -1,0 +1,23 @@
+import envelope { Content, Conversion, Reader, Section }
+
+pub data Broken { at: Conversion }
+
+// Writes version 3, reads version 2 too, and knows the sections "title" and "tags".
+pub fn note_reader() -> Reader {
+  Reader {
+    kind: "note",
+    versions: [3],
+    read_only_versions: [2],
+    sections: ["title", "tags"],
+    conversions: [envelope.lossless(2, 3), envelope.lossless(1, 2), envelope.lossless(0, 1)],
+  }
+}
+
+pub fn ignorable(name: Str, bytes: [u8] = []) -> Section {
+  Section { name, need: :ignorable, bytes }
+}
+
+// Leaves a mark of each step in the payload.
+pub fn mark_step(step: Conversion, edit content: Content) {
+  content.payload.extend(" {step.from}>{step.to}")
+}
