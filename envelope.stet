@@ -22,6 +22,8 @@ pub type Refusal = readers.Refusal
 pub type Content = readers.Content
 pub type Opened = readers.Opened
 pub type NoConverter = readers.NoConverter
+pub type Draft = readers.Draft
+pub type UndeclaredSection = readers.UndeclaredSection
 
 // Returns the bytes to save for a new payload.
 pub fn wrap(kind: Str, version: Version, payload: [u8], sections: [Section] = []) -> List<u8> {
