@@ -1,0 +1,76 @@
+// A shopping list program meets lists that were saved by its older and newer releases.
+//
+// Version 1 of a list has commas between its items, and version 2 has " | ". Version 3 puts a
+// quantity after each item, which this release can only throw away.
+
+import envelope { Content, Conversion, Reader, Section }
+
+data BadList {}
+
+BadList is Shown {
+  fn text(self) -> Text { "the list can't be converted" }
+}
+
+const list_reader = Reader {
+  kind: "shopping-list",
+  versions: [2],
+  conversions: [envelope.lossless(1, 2), envelope.lossy(3, 2)],
+}
+
+fn convert(step: Conversion, edit content: Content) {
+  text = content.payload.utf8() else fail BadList {}
+  converted = match (step.from, step.to) {
+    (1, 2) => text.replace(",", " | ")
+    (3, 2) => text.split('|').map(item => copy item.cut(':').0.trim()).join(" | ")
+    else => fail BadList {}
+  }
+
+  content.payload = converted.into_bytes()
+}
+
+// Returns the bytes to save in place of `saved`.
+fn add_item(saved: [u8], item: Str) -> List<u8> {
+  var draft = list_reader.draft(saved, convert)
+  draft.content.payload.extend(" | {item}")
+  draft.wrap()
+}
+
+fn describe(verdict: envelope.Verdict) -> Text {
+  match verdict {
+    :allowed => "allowed"
+    :refused(why) => "refused, as {why}"
+    :upgrade_first(route) => {
+      steps = route.steps.map(step => "{step.from} to {step.to}").join(", ")
+      "convert {steps} first{if route.is_lossy() { ", with loss" } else { "" }}"
+    }
+  }
+}
+
+fn show(title: Str, saved: [u8]) {
+  Console.print(title)
+  header = envelope.inspect(saved)
+  for purpose in envelope.Purpose.all {
+    Console.print("  {purpose.name}: {describe(list_reader.verdict(header, purpose))}")
+  }
+
+  updated = add_item(saved, "jam") catch problem {
+    Console.print("  left as it was: {problem}")
+    return
+  }
+
+  items = list_reader.read(updated).content.payload.utf8_lossy()
+  names = envelope.inspect(updated).sections.map(section => section.name)
+  Console.print("  now holds {items}, with the sections {names}")
+}
+
+fn main() {
+  color = Section { name: "color", need: :ignorable, bytes: "green" }
+  signature = Section { name: "signature", need: :for_writing, bytes: [0x5e, 0xa1] }
+  cipher = Section { name: "cipher", need: :for_reading }
+
+  show("An old list", envelope.wrap("shopping-list", 1, "tea,milk"))
+  show("A newer list, in color", envelope.wrap("shopping-list", 3, "tea:2 | milk:1", [color]))
+  show("A signed list", envelope.wrap("shopping-list", 2, "tea", [signature]))
+  show("An encrypted list", envelope.wrap("shopping-list", 2, "grn", [cipher]))
+  show("An old list that isn't text", envelope.wrap("shopping-list", 1, [0xff]))
+}
