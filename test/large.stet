@@ -1,0 +1,46 @@
+// Runs a large payload, a great many sections and a very long route through a built program. Work
+// that grew with the square of any of them wouldn't finish.
+
+import envelope { Reader, Section }
+
+data Wrong { job: Text }
+
+fn check<E>(job: Str, is_right: fn() -> Bool fails E) {
+  start = Clock.monotonic()
+  if not is_right() { fail Wrong { job } }
+  Console.print("{job}: {Clock.monotonic() - start}")
+}
+
+fn upgrades_large_payload(size: Size) -> Bool {
+  reader = Reader { kind: "blob", versions: [2], conversions: [envelope.lossless(1, 2)] }
+  saved = envelope.wrap("blob", 1, List.filled(size, u8(7)))
+  upgraded = reader.upgrade(saved, (_, edit content) => content.payload[0] = 8)
+  payload = reader.read(upgraded).content.payload
+  payload.size == size and payload[0] == 8 and payload[1..].all(byte => byte == 7)
+}
+
+fn carries_many_sections(count: Size) -> Bool {
+  reader = Reader { kind: "blob", versions: [1], sections: ["s5", "s50"] }
+  sections =
+    List.filled_by(count, i => Section { name: "s{i}", need: :ignorable, bytes: "{i}".bytes })
+  saved = envelope.wrap("blob", 1, "", sections)
+  reader.draft(saved).wrap() == saved
+}
+
+// Every version also has a lossy shortcut to the last one.
+fn follows_long_route(last: u32) -> Bool {
+  var reader = Reader { kind: "blob", versions: [last] }
+  for version in u32(0)..last {
+    reader.conversions.push(envelope.lossy(version, last))
+    reader.conversions.push(envelope.lossless(version, version + 1))
+  }
+
+  opened = reader.read(envelope.wrap("blob", 0, ""), (_, edit content) => content.payload.push(0))
+  opened.content.payload.size == last and not opened.route.is_lossy()
+}
+
+fn main() {
+  check("a payload of 256 MiB", () => upgrades_large_payload(256 << 20))
+  check("a million sections", () => carries_many_sections(1_000_000))
+  check("a million conversions", () => follows_long_route(500_000))
+}
