@@ -2,6 +2,9 @@
 //
 // Every number has a fixed width, so a header has only one encoding. That's what lets a section be
 // decoded and encoded again without changing a byte.
+//
+// Each part has a spec function that gives its bytes. Its writer claims to append those, and its
+// reader claims to accept just those, to return the same value, and to move past them.
 
 import crc
 import cursor
@@ -41,7 +44,21 @@ Invalid is Shown {
 
 pub data Decoded { header: Header, payload: [u8] }
 
+pub spec fn envelope_bytes(header: Header, payload: [u8]) -> List<u8> {
+  with_checksum(magic + [revision] + body_bytes(header, payload))
+}
+
+spec fn with_checksum(bytes: [u8]) -> List<u8> {
+  bytes + big_endian_bytes(Int(crc.crc32_of(0, bytes)), 4)
+}
+
+spec fn body_bytes(header: Header, payload: [u8]) -> List<u8> {
+  header_bytes(header) + sized_bytes(payload)
+}
+
 pub fn encode(header: Header, payload: [u8]) -> List<u8> {
+  claim result == envelope_bytes(header, payload)
+
   var out = List<u8>()
   out.extend(magic)
   out.push(revision)
@@ -55,15 +72,63 @@ pub fn encode(header: Header, payload: [u8]) -> List<u8> {
 }
 
 pub fn decode(saved: [u8]) -> Decoded fails Invalid {
+  claim if succeeds {
+    is_sealed(saved) and saved == envelope_bytes(result.header, result.payload)
+  }
+
+  claim every header: Header {
+    every payload: List<u8> {
+      if saved == envelope_bytes(header, payload) {
+        succeeds and result.header == header and result.payload == payload
+      }
+    }
+  }
+
   var input = cursor.new(checked_body(saved))
   header = read_header(edit input)
   payload = read_sized(edit input)
   if not input.is_at_end() { fail :malformed }
+
+  spec end = saved.size - 4
+  prove saved[5..end] == body_bytes(header, payload)
+  prove saved[..end] == magic + [revision] + saved[5..end]
+  prove saved[end..] == big_endian_bytes(Int(crc.crc32_of(0, saved[..end])), 4)
+  prove saved == with_checksum(saved[..end])
   Decoded { header, payload }
+}
+
+// What's encoded reads back.
+pub proof fn reads_back(header: Header, payload: List<u8>) {
+  claim decode(encode(header, payload)) == Decoded { header, payload }
+}
+
+// If any one byte of a sound envelope is changed, it's refused.
+pub proof fn a_changed_byte_is_refused(saved: [u8], damaged: [u8], at: Size, byte: u8) {
+  require at < saved.size and byte != saved[at] and damaged == saved.with_item_at(at, byte)
+
+  claim if decode(saved) succeeds { decode(damaged) fails }
+
+  end = saved.size - 4
+  if at < end {
+    crc.crc32_shows_change(0, saved[..end], at, byte)
+  } else if end >= 0 {
+    big_endian_order(saved[end..], damaged[end..])
+  }
+}
+
+spec fn is_sealed(saved: [u8]) -> Bool {
+  end = saved.size - 4
+  end >= 5
+    and saved[..4] == magic
+    and saved[4] == revision
+    and big_endian(saved[end..]) == crc.crc32_of(0, saved[..end])
 }
 
 // Returns what's between the revision and the checksum.
 fn checked_body(saved: [u8]) -> [u8] fails Invalid {
+  claim succeeds == is_sealed(saved)
+  claim if succeeds { result == saved[5..saved.size - 4] }
+
   if not saved.starts_with(magic) { fail :not_an_envelope }
   if saved.size < 9 { fail :damaged }
 
@@ -74,37 +139,98 @@ fn checked_body(saved: [u8]) -> [u8] fails Invalid {
   saved[5..end]
 }
 
+spec fn header_bytes(header: Header) -> List<u8> {
+  text_bytes(header.kind)
+    + big_endian_bytes(Int(header.version), 4)
+    + sections_bytes(header.sections)
+}
+
 fn put_header(edit out: List<u8>, header: Header) {
+  claim out == old out + header_bytes(header)
+
   put_sized(edit out, header.kind.bytes)
   out.put_be32(header.version)
   put_sections(edit out, header.sections)
 }
 
 fn read_header(edit input: cursor.Cursor) -> Header fails Invalid {
+  claim if succeeds { old input.rest == header_bytes(result) + input.rest }
+  claim every header: Header {
+    if (old input.rest).starts_with(header_bytes(header)) {
+      succeeds and result == header and old input.rest == header_bytes(header) + input.rest
+    }
+  }
+
   kind = read_text(edit input)
   version = input.be32() catch _ { fail :malformed }
   Header { kind, version, sections: read_sections(edit input) }
 }
 
+spec fn sections_bytes(sections: [Section]) -> List<u8> {
+  big_endian_bytes(sections.size, 8) + sections.flat_map(section_bytes)
+}
+
 fn put_sections(edit out: List<u8>, sections: [Section]) {
+  claim out == old out + sections_bytes(sections)
+
   out.put_be64(u64(sections.size))
-  for section in sections { put_section(edit out, section) }
+  for i, section in sections {
+    invariant out
+      == old out + big_endian_bytes(sections.size, 8) + sections[..i].flat_map(section_bytes)
+
+    put_section(edit out, section)
+  }
 }
 
 fn read_sections(edit input: cursor.Cursor) -> List<Section> fails Invalid {
+  claim if succeeds { old input.rest == sections_bytes(result) + input.rest }
+  claim every sections: List<Section> {
+    if (old input.rest).starts_with(sections_bytes(sections)) {
+      succeeds and result == sections and old input.rest == sections_bytes(sections) + input.rest
+    }
+  }
+
   count = read_size(edit input)
   var found = List<Section>()
-  for _ in 0..count { found.push(read_section(edit input)) }
+  for i in 0..count {
+    invariant found.size == i
+    invariant old input.rest
+      == big_endian_bytes(count, 8) + found.flat_map(section_bytes) + input.rest
+    invariant every sections: List<Section> {
+      if (old input.rest).starts_with(sections_bytes(sections)) {
+        count == sections.size
+          and found == sections[..i]
+          and old input.rest
+            == big_endian_bytes(count, 8) + sections[..i].flat_map(section_bytes) + input.rest
+      }
+    }
+
+    found.push(read_section(edit input))
+  }
+
   found
 }
 
+spec fn section_bytes(section: Section) -> List<u8> {
+  [need_code(section.need)] + text_bytes(section.name) + sized_bytes(section.bytes)
+}
+
 fn put_section(edit out: List<u8>, section: Section) {
+  claim out == old out + section_bytes(section)
+
   out.push(need_code(section.need))
   put_sized(edit out, section.name.bytes)
   put_sized(edit out, section.bytes)
 }
 
 fn read_section(edit input: cursor.Cursor) -> Section fails Invalid {
+  claim if succeeds { old input.rest == section_bytes(result) + input.rest }
+  claim every section: Section {
+    if (old input.rest).starts_with(section_bytes(section)) {
+      succeeds and result == section and old input.rest == section_bytes(section) + input.rest
+    }
+  }
+
   code = input.u8() catch _ { fail :malformed }
 
   // Guessing what another code means could open a payload that it guards.
@@ -126,23 +252,49 @@ table need_of(code: u8) -> Need? {
   else => none
 }
 
+spec fn sized_bytes(bytes: [u8]) -> List<u8> { big_endian_bytes(bytes.size, 8) + bytes }
+
 fn put_sized(edit out: List<u8>, bytes: [u8]) {
+  claim out == old out + sized_bytes(bytes)
+
   out.put_be64(u64(bytes.size))
   out.extend(bytes)
 }
 
 fn read_sized(edit input: cursor.Cursor) -> [u8] fails Invalid {
   from input
+  claim if succeeds { old input.rest == sized_bytes(result) + input.rest }
+  claim every bytes: List<u8> {
+    if (old input.rest).starts_with(sized_bytes(bytes)) {
+      succeeds and result == bytes and old input.rest == sized_bytes(bytes) + input.rest
+    }
+  }
 
   size = read_size(edit input)
   input.bytes(size) catch _ { fail :malformed }
 }
 
+spec fn text_bytes(text: Str) -> List<u8> { sized_bytes(text.bytes) }
+
 fn read_text(edit input: cursor.Cursor) -> Text fails Invalid {
+  claim if succeeds { old input.rest == text_bytes(result) + input.rest }
+  claim every text: Text {
+    if (old input.rest).starts_with(text_bytes(text)) {
+      succeeds and result == text and old input.rest == text_bytes(text) + input.rest
+    }
+  }
+
   copy (read_sized(edit input).utf8() else fail :malformed)
 }
 
 fn read_size(edit input: cursor.Cursor) -> Size fails Invalid {
-  size = input.be64() catch _ { fail :malformed }
-  Size.of(size) else fail :malformed
+  claim if succeeds { old input.rest == big_endian_bytes(result, 8) + input.rest }
+  claim every size: Size {
+    if (old input.rest).starts_with(big_endian_bytes(size, 8)) {
+      succeeds and result == size and old input.rest == big_endian_bytes(size, 8) + input.rest
+    }
+  }
+
+  number = input.be64() catch _ { fail :malformed }
+  Size.of(number) else fail :malformed
 }
