@@ -1,5 +1,7 @@
 // Finds the best way from one version to another through a reader's conversions.
 
+part proofs/routes
+
 import ./format { Version }
 
 // A step from one version to another, which may be an older one.
@@ -10,17 +12,66 @@ pub data Route { steps: List<Conversion> }
 
 pub fn Route.is_lossy(self) -> Bool { @steps.any(step => step.is_lossy) }
 
+// Whether these steps are all among `conversions`, and join up to lead from `start` to a goal.
+pub spec fn is_route(
+  steps: [Conversion],
+  conversions: [Conversion],
+  start: Version,
+  goals: [Version],
+) -> Bool {
+  goals.has(end_of(steps, start)) and every i, step in steps {
+    conversions.has(step) and step.from == end_of(steps[..i], start)
+  }
+}
+
+pub spec fn end_of(steps: [Conversion], start: Version) -> Version {
+  if steps.size == 0 { start } else { steps[steps.size - 1].to }
+}
+
+pub spec fn loss_count(steps: [Conversion]) -> Int { steps.count(step => step.is_lossy) }
+
+// Whether `steps` has fewer lossy steps than `other`, or as many and no more steps in all.
+pub spec fn is_as_good(steps: [Conversion], other: [Conversion]) -> Bool {
+  loss_count(steps) < loss_count(other)
+    or (loss_count(steps) == loss_count(other) and steps.size <= other.size)
+}
+
 // A way to get from the version `start` to the version `goal`. `first` is the position of its first
 // conversion, or none if it's already there.
-data Way { start: Version, goal: Version, losses: Int = 0, length: Int = 0, first: Size? = none }
+data Way { start: Version, goal: Version, losses: Size = 0, length: Size = 0, first: Size? = none }
 
 // Returns the best route from `start` to one of `goals`, or none if there's no route. The best has
 // the fewest lossy steps, then the fewest steps, and then the highest goal. If there's still a tie,
 // the conversion that's earlier in `conversions` wins.
 pub fn best_route(conversions: [Conversion], start: Version, goals: [Version]) -> Route? {
+  claim terminates
+  claim if result is some(route) { is_route(route.steps, conversions, start, goals) }
+  claim every other: List<Conversion> {
+    if is_route(other, conversions, start, goals) {
+      result is some(route) and is_as_good(route.steps, other)
+    }
+  }
+
   ways = best_ways(conversions, goals)
+  prove every other: List<Conversion> {
+    if is_route(other, conversions, start, goals) {
+      ways.get(start) is some(best) and costs_at_most(best, loss_count(other), other.size)
+    }
+  } by {
+    no_route_is_better(ways, conversions, goals, other, start)
+  }
+
   var way = try ways.get(start), steps = List<Conversion>()
   while way.first is some(index) {
+    invariant ways.get(way.start) == way and way.start == end_of(steps, start)
+    invariant every i, step in steps {
+      conversions.has(step) and step.from == end_of(steps[..i], start)
+    }
+
+    invariant loss_count(steps) + way.losses == ways[start].losses
+    invariant steps.size + way.length == ways[start].length
+    decreases way.length
+
     step = conversions[index]
     steps.push(step)
     way = ways[step.to]
@@ -32,14 +83,50 @@ pub fn best_route(conversions: [Conversion], start: Version, goals: [Version]) -
 // Returns the best way from each version that has one. This is Dijkstra's algorithm, run backward
 // from all the goals at once.
 fn best_ways(conversions: [Conversion], goals: [Version]) -> Map<Version, Way> {
+  claim terminates
+  claim are_real(result, conversions, goals) and are_best(result, conversions, goals)
+
   arrivals = arrivals_by_version(conversions)
   var settled = Map<Version, Way>(), frontier = Heap<Way>()
-  for goal in goals { frontier.push(Way { start: goal, goal }, is_better) }
+  for at, goal in goals {
+    invariant is_heap(frontier.items(), is_better)
+    invariant every waiting in frontier.items() { is_real(waiting, settled, conversions, goals) }
+    invariant every i in 0..at { is_covered(goals[i], 0, 0, settled, frontier.items()) }
+
+    frontier.push(Way { start: goal, goal }, is_better)
+  }
+
   while frontier.pop(is_better) is some(way) {
+    invariant is_heap(frontier.items(), is_better)
+    invariant are_real(settled, conversions, goals)
+    invariant every waiting in frontier.items() { is_real(waiting, settled, conversions, goals) }
+    invariant are_ahead(settled, frontier.items())
+    invariant every goal in goals { is_covered(goal, 0, 0, settled, frontier.items()) }
+    invariant every step in conversions { is_tried(step, settled, frontier.items()) }
+    decreases ((1 << 32) - settled.size, frontier.size)
+
     if settled.has(way.start) { continue }
     settled[way.start] = way
+    prove every step in conversions {
+      step.to == way.start or is_tried(step, settled, frontier.items())
+    }
+
+    prove every i, step in conversions {
+      step.to != way.start or (arrivals.get(way.start) is some(found) and found.has(i))
+    }
+
     indexes = arrivals.get(way.start) else continue
-    for index in indexes {
+    for at, index in indexes {
+      invariant is_heap(frontier.items(), is_better)
+      invariant every waiting in frontier.items() { is_real(waiting, settled, conversions, goals) }
+      invariant are_ahead(settled, frontier.items())
+      invariant every goal in goals { is_covered(goal, 0, 0, settled, frontier.items()) }
+      invariant every step in conversions {
+        step.to == way.start or is_tried(step, settled, frontier.items())
+      }
+
+      invariant every i in 0..at { is_tried(conversions[indexes[i]], settled, frontier.items()) }
+
       frontier.push(way.after(conversions[index], index), is_better)
     }
   }
@@ -49,6 +136,16 @@ fn best_ways(conversions: [Conversion], goals: [Version]) -> Map<Version, Way> {
 
 // Returns the positions of the conversions that lead to each version.
 fn arrivals_by_version(conversions: [Conversion]) -> Map<Version, List<Size>> {
+  claim every version, indexes in result {
+    every index in indexes {
+      index < conversions.size and conversions[index].to == version
+    }
+  }
+
+  claim every index, step in conversions {
+    result.get(step.to) is some(indexes) and indexes.has(index)
+  }
+
   var arrivals = Map<Version, List<Size>>()
   for index, conversion in conversions { arrivals.get_or_insert(conversion.to, []).push(index) }
   arrivals
@@ -56,6 +153,8 @@ fn arrivals_by_version(conversions: [Conversion]) -> Map<Version, List<Size>> {
 
 // Returns the way that takes `step` first, and then goes on as this one does.
 fn Way.after(self, step: Conversion, index: Size) -> Way {
+  proved require @losses <= @length < 1 << 32
+
   losses = @losses + if step.is_lossy { 1 } else { 0 }
   Way { start: step.from, goal: @goal, losses, length: @length + 1, first: index }
 }
@@ -64,5 +163,5 @@ fn is_better(a: Way, b: Way) -> Bool {
   if a.losses != b.losses { return a.losses < b.losses }
   if a.length != b.length { return a.length < b.length }
   if a.goal != b.goal { return a.goal > b.goal }
-  a.first is some(i) and b.first is some(j) and i < j
+  (a.first else 0) < (b.first else 0)
 }
