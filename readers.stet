@@ -36,14 +36,70 @@ Refusal is Shown {
   }
 }
 
+// Whether the reader has the right kind, and knows every section that guards this purpose. It's
+// written apart from `guards` and `knows`, so that a slip in those can't change it too.
+pub spec fn Reader.understands(self, header: Header, purpose: Purpose) -> Bool {
+  header.kind == @kind and every section in header.sections {
+    @sections.has(section.name)
+      or section.need == :ignorable
+      or (section.need == :for_writing and purpose == :reading)
+  }
+}
+
+// The versions that the reader declared for this purpose.
+pub spec fn Reader.declared(self, purpose: Purpose) -> [Version] {
+  if purpose == :reading { @versions + @read_only_versions } else { @versions }
+}
+
+// Whether the reader could use the payload after taking these steps.
+pub spec fn Reader.can_open_by(
+  self,
+  steps: [Conversion],
+  header: Header,
+  purpose: Purpose,
+) -> Bool {
+  @understands(header, purpose)
+    and routes.is_route(steps, @conversions, header.version, @declared(purpose))
+}
+
 // Says whether this reader may open an envelope for `purpose`, and by which steps.
 pub fn Reader.verdict(self, header: Header, purpose: Purpose) -> Verdict {
+  claim (result is :allowed)
+    == (@understands(header, purpose) and @declared(purpose).has(header.version))
+  claim if result is :upgrade_first(route) { @can_open_by(route.steps, header, purpose) }
+
+  // A reader that has any way to use the payload isn't refused, and is given the best way.
+  claim every other: List<Conversion> {
+    if @can_open_by(other, header, purpose) {
+      result is :allowed
+        or (result is :upgrade_first(route) and routes.is_as_good(route.steps, other))
+    }
+  }
+
+  // Nothing is lost if it needn't be.
+  claim every other: List<Conversion> {
+    if result is :upgrade_first(route)
+        and route.is_lossy()
+        and @can_open_by(other, header, purpose) {
+      other.any(step => step.is_lossy)
+    }
+  }
+
   route = @route(header, purpose) catch refusal { return :refused(refusal) }
   if route.steps.is_empty() { :allowed } else { :upgrade_first(route) }
 }
 
 // The same decision for code that acts on it. The route is empty if no conversion is needed.
 fn Reader.route(self, header: Header, purpose: Purpose) -> Route fails Refusal {
+  claim if succeeds { @can_open_by(result.steps, header, purpose) }
+  claim if @understands(header, purpose) and @declared(purpose).has(header.version) {
+    succeeds and result.steps.is_empty()
+  }
+
+  claim every other: List<Conversion> {
+    if @can_open_by(other, header, purpose) { succeeds and routes.is_as_good(result.steps, other) }
+  }
+
   if header.kind != @kind { fail :wrong_kind(header.kind) }
   for section in header.sections {
     if guards(section.need, purpose) and not @knows(section) { fail :unknown_section(section.name) }
