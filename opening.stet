@@ -35,6 +35,14 @@ pub fn Reader.read<E>(
   saved: [u8],
   convert: fn(Conversion, edit Content) fails E = no_converter,
 ) -> Opened fails Invalid | Refusal | E {
+  claim if succeeds {
+    format.decode(saved) returns found
+      and @can_open_by(result.route.steps, found.header, :reading)
+      and result.route == @route(found.header, :reading)
+      and @declared(:reading).has(result.version)
+      and result.version == routes.end_of(result.route.steps, found.header.version)
+  }
+
   open(self, format.decode(saved), :reading, convert)
 }
 
@@ -44,13 +52,20 @@ fn open<E>(
   purpose: Purpose,
   convert: fn(Conversion, edit Content) fails E,
 ) -> Opened fails Refusal | E {
-  route = reader.route(found.header, purpose)
-  sections = found.header.sections.filter(section => reader.knows(section))
-  var content = Content { payload: found.payload, sections }, version = found.header.version
-  for step in route.steps {
-    convert(step, edit content)
-    version = step.to
+  claim if succeeds {
+    reader.can_open_by(result.route.steps, found.header, purpose)
+      and result.route == reader.route(found.header, purpose)
+      and result.version == routes.end_of(result.route.steps, found.header.version)
   }
 
-  Opened { version, content, route }
+  claim if succeeds and result.route.steps.is_empty() {
+    result.content.payload == found.payload
+      and result.content.sections == known_of(found.header.sections, reader.sections)
+  }
+
+  route = reader.route(found.header, purpose)
+  sections = found.header.sections.filter(section => reader.knows(section))
+  var content = Content { payload: found.payload, sections }
+  for step in route.steps { convert(step, edit content) }
+  Opened { version: route.steps.last()?.to else found.header.version, content, route }
 }

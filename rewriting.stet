@@ -11,6 +11,10 @@ pub type Draft {
   original: Header,
   known: List<Text>,
 }
+  // No draft exists of an envelope that has an unknown necessary section.
+  claim every section in @original.sections {
+    @known.has(section.name) or section.need == :ignorable
+  }
 
 // A conversion or an edit added a section that its reader doesn't declare. Writing it could shadow
 // another program's section, or lock the reader out of its own data.
@@ -27,6 +31,16 @@ pub fn Reader.draft<E>(
   saved: [u8],
   convert: fn(Conversion, edit Content) fails E = no_converter,
 ) -> Draft fails Invalid | Refusal | E {
+  claim if succeeds {
+    format.decode(saved) returns found
+      and @can_open_by(result.route.steps, found.header, :rewriting)
+      and result.route == @route(found.header, :rewriting)
+      and @versions.has(result.version)
+      and result.version == routes.end_of(result.route.steps, found.header.version)
+      and result.original == found.header
+      and result.known == @sections
+  }
+
   found = format.decode(saved)
   Opened { version, content, route } = take open(self, found, :rewriting, convert)
   Draft { content, version, route, original: found.header, known: @sections }
@@ -34,6 +48,16 @@ pub fn Reader.draft<E>(
 
 // Returns the bytes to save in place of the original.
 pub fn Draft.wrap(self) -> List<u8> fails UndeclaredSection {
+  claim succeeds == @content.sections.all(section => @known.has(section.name))
+  claim if succeeds {
+    format.decode(result) returns found
+      and found.payload == @content.payload
+      and found.header.kind == @original.kind
+      and found.header.version == @version
+      and known_of(found.header.sections, @known) == @content.sections
+      and unknown_of(found.header.sections, @known) == unknown_of(@original.sections, @known)
+  }
+
   for section in @content.sections {
     if not @known.has(section.name) { fail UndeclaredSection { name: section.name } }
   }
@@ -49,14 +73,30 @@ pub fn Reader.upgrade<E>(
   saved: [u8],
   convert: fn(Conversion, edit Content) fails E,
 ) -> List<u8> fails Invalid | Refusal | UndeclaredSection | E {
+  claim if succeeds {
+    format.decode(saved) returns before
+      and format.decode(result) returns after
+      and @understands(before.header, :rewriting)
+      and after.header.kind == @kind
+      and @versions.has(after.header.version)
+      and unknown_of(after.header.sections, @sections)
+        == unknown_of(before.header.sections, @sections)
+  }
+
   @draft(saved, convert).wrap()
 }
 
 // Puts the reader's `own` sections in the places where its known ones were, and any more at the
 // end. So an envelope whose sections weren't edited keeps them in the same order.
 fn merged(original: [Section], own: [Section], known: [Text]) -> List<Section> {
+  proved require every section in own { known.has(section.name) }
+  claim known_of(result, known) == own and unknown_of(result, known) == unknown_of(original, known)
+
   var sections = List<Section>(), placed: Size = 0
-  for section in original {
+  for at, section in original {
+    invariant placed <= own.size and known_of(sections, known) == own[..placed]
+    invariant unknown_of(sections, known) == unknown_of(original[..at], known)
+
     if not known.has(section.name) {
       sections.push(section)
     } else if placed < own.size {
@@ -67,4 +107,12 @@ fn merged(original: [Section], own: [Section], known: [Text]) -> List<Section> {
 
   sections.extend(own[placed..])
   sections
+}
+
+pub spec fn known_of(sections: [Section], known: [Text]) -> [Section] {
+  sections.filter(section => known.has(section.name))
+}
+
+pub spec fn unknown_of(sections: [Section], known: [Text]) -> [Section] {
+  sections.filter(section => not known.has(section.name))
 }
