@@ -93,7 +93,6 @@ pub fn decode(saved: [u8]) -> Decoded fails Invalid {
   prove saved[5..end] == body_bytes(header, payload)
   prove saved[..end] == magic + [revision] + saved[5..end]
   prove saved[end..] == big_endian_bytes(Int(crc.crc32_of(0, saved[..end])), 4)
-  prove saved == with_checksum(saved[..end])
   Decoded { header, payload }
 }
 
@@ -109,11 +108,7 @@ pub proof fn a_changed_byte_is_refused(saved: [u8], damaged: [u8], at: Size, byt
   claim if decode(saved) succeeds { decode(damaged) fails }
 
   end = saved.size - 4
-  if at < end {
-    crc.crc32_shows_change(0, saved[..end], at, byte)
-  } else if end >= 0 {
-    big_endian_order(saved[end..], damaged[end..])
-  }
+  if at < end { crc.crc32_shows_change(0, saved[..end], at, byte) }
 }
 
 spec fn is_sealed(saved: [u8]) -> Bool {
