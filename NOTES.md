@@ -16,3 +16,22 @@
 5. What I wrap is what comes back, and damaged bytes are refused.
 6. A program that can handle my data, directly or by its conversions, is never refused, and only
    ever gets a version that it declared.
+
+## Other rules
+- Kinds and section names are compared byte for byte, and may be any text. A version is any u32.
+- Several sections may share a name. Each is judged by its own need, and `content.section` returns
+  the first.
+- On rewriting, the reader's sections take the places of the known ones in order, and any more go at
+  the end. So a rewrite that changes nothing gives the same bytes.
+- Wrapping a draft fails with `UndeclaredSection` if its content has a section that the reader
+  doesn't list.
+- A version that the reader can use as it is isn't converted. To have an old one upgraded on
+  rewriting, list it in `read_only_versions`, or not at all.
+- A conversion may go to a lower version, and a route may pass through versions that the reader
+  doesn't list. Either way the verdict is `upgrade_first`.
+- Between routes with as many lossy steps and as many steps, the one to the highest version wins, and
+  then the one whose conversions were declared first.
+- A refusal names the first of these that applies: a wrong kind, the first unknown necessary section,
+  no route.
+- If a conversion is needed and the call was given no `convert`, it fails with `NoConverter`.
+- Bytes after an envelope, an unknown layout revision and an unknown need are all refused.

@@ -1,4 +1,8 @@
-// Wraps a payload in a checked header that gives its kind, its version and its extension sections.
+// Wraps a payload in a checked header that gives its kind, its version and its extension sections,
+// and decides whether a reader may read it, may rewrite it or must first upgrade it.
+//
+// `wrap` makes an envelope. To open one, declare a `Reader`, and call its `verdict`, `read`,
+// `draft` or `upgrade`.
 
 pub module
 
@@ -25,7 +29,8 @@ pub type NoConverter = readers.NoConverter
 pub type Draft = readers.Draft
 pub type UndeclaredSection = readers.UndeclaredSection
 
-// Returns the bytes to save for a new payload.
+// Returns the bytes to save for a new payload. To change a saved one, use `Reader.draft`, which
+// keeps the sections that you don't know.
 pub fn wrap(kind: Str, version: Version, payload: [u8], sections: [Section] = []) -> List<u8> {
   format.encode(Header { kind, version, sections }, payload)
 }
