@@ -32,16 +32,33 @@ pub type UndeclaredSection = readers.UndeclaredSection
 // Returns the bytes to save for a new payload. To change a saved one, use `Reader.draft`, which
 // keeps the sections that you don't know.
 pub fn wrap(kind: Str, version: Version, payload: [u8], sections: [Section] = []) -> List<u8> {
+  claim format.decode(result) returns found
+    and found.header.kind == kind
+    and found.header.version == version
+    and found.header.sections == sections
+    and found.payload == payload
+
   format.encode(Header { kind, version, sections }, payload)
 }
 
 // Checks a whole envelope and returns its header, without opening the payload.
-pub fn inspect(saved: [u8]) -> Header fails Invalid { format.decode(saved).header }
+pub fn inspect(saved: [u8]) -> Header fails Invalid {
+  claim succeeds == (format.decode(saved) succeeds)
+  claim if succeeds { result == format.decode(saved).header }
+
+  format.decode(saved).header
+}
 
 // Declares a conversion that keeps all that the payload says.
 pub fn lossless(from: Version, to: Version) -> Conversion {
+  claim result.from == from and result.to == to and not result.is_lossy
+
   Conversion { from, to, is_lossy: false }
 }
 
 // Declares a conversion that may lose something. It's only used where no lossless route exists.
-pub fn lossy(from: Version, to: Version) -> Conversion { Conversion { from, to, is_lossy: true } }
+pub fn lossy(from: Version, to: Version) -> Conversion {
+  claim result.from == from and result.to == to and result.is_lossy
+
+  Conversion { from, to, is_lossy: true }
+}

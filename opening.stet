@@ -9,6 +9,12 @@ pub data Content { payload: List<u8>, sections: List<Section> = [] }
 // Returns the bytes of the first section that has this name.
 pub fn Content.section(self, name: Str) -> [u8]? {
   from self
+  claim (result is none) == every section in @sections { section.name != name }
+  claim every at, section in @sections {
+    if section.name == name and every earlier in @sections[..at] { earlier.name != name } {
+      result is some(bytes) and bytes == section.bytes
+    }
+  }
 
   (try @sections.first_where(section => section.name == name)).bytes
 }

@@ -10,7 +10,11 @@ pub data Conversion { from: Version, to: Version, is_lossy: Bool }
 // Conversions to run in order.
 pub data Route { steps: List<Conversion> }
 
-pub fn Route.is_lossy(self) -> Bool { @steps.any(step => step.is_lossy) }
+pub fn Route.is_lossy(self) -> Bool {
+  claim result == (loss_count(@steps) > 0)
+
+  @steps.any(step => step.is_lossy)
+}
 
 // Whether these steps are all among `conversions`, and join up to lead from `start` to a goal.
 pub spec fn is_route(

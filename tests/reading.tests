@@ -21,6 +21,14 @@ test "the reader is shown only the sections that it knows" {
   expect content.section("tags") == "a".bytes and content.section("new") is none
 }
 
+test "a section is found only by its whole name" {
+  sections = [ignorable("tags", "1"), ignorable("Tag", "2"), ignorable("", "3"), ignorable("tag")]
+  content = Content { payload: "", sections }
+  expect content.section("tag") is some(bytes) and bytes.is_empty()
+  expect content.section("") == "3".bytes
+  expect content.section(each("ta", "ags", "tags ", "TAGS")) is none
+}
+
 test "a refused payload isn't shown to the conversions either" {
   saved = wrap("note", 0, "hi", [Section { name: "cipher", need: :for_reading }])
   expect note_reader()
