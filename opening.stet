@@ -49,6 +49,16 @@ pub fn Reader.read<E>(
       and result.version == routes.end_of(result.route.steps, found.header.version)
   }
 
+  // With nothing to convert, the caller gets the payload and every section that it knows.
+  claim if format.decode(saved) returns found
+      and @understands(found.header, :reading)
+      and @declared(:reading).has(found.header.version) {
+    succeeds
+      and result.version == found.header.version
+      and result.content.payload == found.payload
+      and result.content.sections == known_of(found.header.sections, @sections)
+  }
+
   open(self, format.decode(saved), :reading, convert)
 }
 

@@ -1,8 +1,9 @@
 // This file is only here for its proofs. A function that takes a closure is proved for the closures
 // that it's given, so these pass one that may do anything at all to the content, or fail.
 
-import ./format
-import ./readers { Content, Draft, Opened, Reader }
+import ./envelope
+import ./format { Section, Version }
+import ./readers { Content, Draft, Opened, Reader, known_of }
 import ./routes { Conversion }
 
 pub data StepFailed {}
@@ -10,6 +11,23 @@ pub data StepFailed {}
 // Nothing is assumed about what a provider does.
 pub port Converter {
   convert(step: Conversion, edit content: Content) fails StepFailed
+}
+
+// Whether this is what the last conversion left, or else, if none has run, the envelope's payload
+// and all the sections that the reader knows.
+spec fn is_latest(
+  payload: [u8],
+  sections: [Section],
+  reader: Reader,
+  found: format.Decoded,
+) -> Bool {
+  if Converter.convert called {
+    last Converter.convert(_, left) returned _
+      and left.payload == payload
+      and left.sections == sections
+  } else {
+    payload == found.payload and sections == known_of(found.header.sections, reader.sections)
+  }
 }
 
 pub fn read(reader: Reader, saved: [u8]) -> Opened {
@@ -25,6 +43,16 @@ pub fn read(reader: Reader, saved: [u8]) -> Opened {
   // The steps that were run are the route's, once each and in order.
   claim if succeeds {
     Converter.convert.calls.map(call => call.args.step) == result.route.steps
+  }
+
+  // The content passes untouched from the envelope, through each step, to the caller.
+  claim before Converter.convert(_, given) {
+    format.decode(saved) returns found and is_latest(given.payload, given.sections, reader, found)
+  }
+
+  claim if succeeds {
+    format.decode(saved) returns found
+      and is_latest(result.content.payload, result.content.sections, reader, found)
   }
 
   // It keeps to the verdict: unless that's a refusal, only a conversion can make it fail.
@@ -47,6 +75,15 @@ pub fn draft(reader: Reader, saved: [u8]) -> Draft {
     Converter.convert.calls.map(call => call.args.step) == result.route.steps
   }
 
+  claim before Converter.convert(_, given) {
+    format.decode(saved) returns found and is_latest(given.payload, given.sections, reader, found)
+  }
+
+  claim if succeeds {
+    format.decode(saved) returns found
+      and is_latest(result.content.payload, result.content.sections, reader, found)
+  }
+
   claim if format.decode(saved) returns found
       and reader.verdict(found.header, :rewriting) is not :refused(_) {
     succeeds or Converter.convert failed _
@@ -62,6 +99,57 @@ pub fn upgrade(reader: Reader, saved: [u8]) -> List<u8> {
 
   claim before Converter.convert(_, _) { Converter.convert never failed }
   claim if succeeds { Converter.convert never failed }
+  claim before Converter.convert(_, given) {
+    format.decode(saved) returns found and is_latest(given.payload, given.sections, reader, found)
+  }
 
-  reader.upgrade(saved, (step, edit content) => Converter.convert(step, edit content))
+  // What's written is what the last step left.
+  claim if succeeds {
+    format.decode(saved) returns found
+      and format.decode(result) returns written
+      and is_latest(
+        written.payload,
+        known_of(written.header.sections, reader.sections),
+        reader,
+        found,
+      )
+  }
+
+  upgraded = reader.upgrade(saved, (step, edit content) => Converter.convert(step, edit content))
+  prove format.decode(saved) succeeds
+  prove format.decode(upgraded) succeeds
+  spec found = format.decode(saved)
+  spec written = format.decode(upgraded)
+  spec own = known_of(written.header.sections, reader.sections)
+  prove if Converter.convert never called { written.payload == found.payload }
+  prove if Converter.convert never called {
+    own == known_of(found.header.sections, reader.sections)
+  }
+
+  prove if Converter.convert called {
+    last Converter.convert(_, left) returned _ and left.payload == written.payload
+  }
+
+  prove if Converter.convert called {
+    last Converter.convert(_, left) returned _ and left.sections == own
+  }
+
+  upgraded
+}
+
+// What's wrapped comes back whole to a reader that declares its kind, version and sections.
+pub fn wrap_and_read(
+  reader: Reader,
+  version: Version,
+  payload: [u8],
+  sections: [Section],
+) -> Opened {
+  proved require reader.declared(:reading).has(version)
+  proved require every section in sections { reader.sections.has(section.name) }
+  claim succeeds
+    and result.version == version
+    and result.content.payload == payload
+    and result.content.sections == sections
+
+  reader.read(envelope.wrap(reader.kind, version, payload, sections))
 }
