@@ -2,11 +2,12 @@
 // that it's given, so these pass one that may do anything at all to the content, or fail.
 
 import ./envelope
-import ./format { Section, Version }
-import ./readers { Content, Draft, Opened, Reader, known_of }
+import ./format { Invalid, Section, Version }
+import ./readers { Content, Draft, Opened, Reader, Refusal, UndeclaredSection, Verdict, known_of }
 import ./routes { Conversion }
 
-pub data StepFailed {}
+// The code tells one failure from another.
+pub data StepFailed { code: Int }
 
 // Nothing is assumed about what a provider does.
 pub port Converter {
@@ -30,7 +31,21 @@ spec fn is_latest(
   }
 }
 
-pub fn read(reader: Reader, saved: [u8]) -> Opened {
+// Whether the verdict's route goes on with this step, after as many as have been run.
+spec fn is_next(step: Conversion, verdict: Verdict) -> Bool {
+  verdict is :upgrade_first(route) and route.steps.get(Converter.convert.calls.size) == step
+}
+
+// Whether as many steps have been run as the verdict asks for.
+spec fn is_carried_out(verdict: Verdict) -> Bool {
+  match verdict {
+    :allowed => Converter.convert.calls.size == 0
+    :upgrade_first(route) => Converter.convert.calls.size == route.steps.size
+    :refused(_) => false
+  }
+}
+
+pub fn read(reader: Reader, saved: [u8]) -> Opened fails Invalid | Refusal | StepFailed {
   // Not even a conversion sees a payload that its reader mayn't read.
   claim before Converter.convert(_, _) {
     format.decode(saved) returns found and reader.understands(found.header, :reading)
@@ -61,10 +76,27 @@ pub fn read(reader: Reader, saved: [u8]) -> Opened {
     succeeds or Converter.convert failed _
   }
 
+  // The steps are the verdict's, even in a call that goes on to fail, and none is left out.
+  claim before Converter.convert(step, _) {
+    format.decode(saved) returns found and is_next(step, reader.verdict(found.header, :reading))
+  }
+
+  claim if succeeds {
+    format.decode(saved) returns found and is_carried_out(reader.verdict(found.header, :reading))
+  }
+
+  // It only fails for a true reason: the bytes' fault, the verdict's refusal or a step's failure.
+  claim if fails Invalid(why) { format.decode(saved) fails problem and problem == why }
+  claim if fails Refusal(why) {
+    format.decode(saved) returns found and reader.verdict(found.header, :reading) == :refused(why)
+  }
+
+  claim if fails StepFailed(why) { Converter.convert failed why }
+
   reader.read(saved, (step, edit content) => Converter.convert(step, edit content))
 }
 
-pub fn draft(reader: Reader, saved: [u8]) -> Draft {
+pub fn draft(reader: Reader, saved: [u8]) -> Draft fails Invalid | Refusal | StepFailed {
   claim before Converter.convert(_, _) {
     format.decode(saved) returns found and reader.understands(found.header, :rewriting)
   }
@@ -89,10 +121,26 @@ pub fn draft(reader: Reader, saved: [u8]) -> Draft {
     succeeds or Converter.convert failed _
   }
 
+  claim before Converter.convert(step, _) {
+    format.decode(saved) returns found and is_next(step, reader.verdict(found.header, :rewriting))
+  }
+
+  claim if succeeds {
+    format.decode(saved) returns found and is_carried_out(reader.verdict(found.header, :rewriting))
+  }
+
+  claim if fails Invalid(why) { format.decode(saved) fails problem and problem == why }
+  claim if fails Refusal(why) {
+    format.decode(saved) returns found and reader.verdict(found.header, :rewriting) == :refused(why)
+  }
+
+  claim if fails StepFailed(why) { Converter.convert failed why }
+
   reader.draft(saved, (step, edit content) => Converter.convert(step, edit content))
 }
 
-pub fn upgrade(reader: Reader, saved: [u8]) -> List<u8> {
+pub fn upgrade(reader: Reader, saved: [u8]) -> List<u8>
+    fails Invalid | Refusal | StepFailed | UndeclaredSection {
   claim before Converter.convert(_, _) {
     format.decode(saved) returns found and reader.understands(found.header, :rewriting)
   }
@@ -113,6 +161,28 @@ pub fn upgrade(reader: Reader, saved: [u8]) -> List<u8> {
         reader,
         found,
       )
+  }
+
+  claim before Converter.convert(step, _) {
+    format.decode(saved) returns found and is_next(step, reader.verdict(found.header, :rewriting))
+  }
+
+  claim if succeeds {
+    format.decode(saved) returns found and is_carried_out(reader.verdict(found.header, :rewriting))
+  }
+
+  claim if fails Invalid(why) { format.decode(saved) fails problem and problem == why }
+  claim if fails Refusal(why) {
+    format.decode(saved) returns found and reader.verdict(found.header, :rewriting) == :refused(why)
+  }
+
+  claim if fails StepFailed(why) { Converter.convert failed why }
+
+  // Or else the last step left a section that the reader doesn't declare.
+  claim if fails UndeclaredSection(stray) {
+    not reader.sections.has(stray.name)
+      and last Converter.convert(_, left) returned _
+      and any section in left.sections { section.name == stray.name }
   }
 
   upgraded = reader.upgrade(saved, (step, edit content) => Converter.convert(step, edit content))

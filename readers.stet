@@ -85,6 +85,13 @@ pub fn Reader.verdict(self, header: Header, purpose: Purpose) -> Verdict {
     }
   }
 
+  // This is the decision that `read`, `draft` and `upgrade` act on.
+  claim match result {
+    :allowed => @route(header, purpose).steps.is_empty()
+    :upgrade_first(route) => @route(header, purpose) == route and not route.steps.is_empty()
+    :refused(why) => @route(header, purpose) fails refusal and refusal == why
+  }
+
   route = @route(header, purpose) catch refusal { return :refused(refusal) }
   if route.steps.is_empty() { :allowed } else { :upgrade_first(route) }
 }

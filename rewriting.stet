@@ -49,6 +49,10 @@ pub fn Reader.draft<E>(
 // Returns the bytes to save in place of the original.
 pub fn Draft.wrap(self) -> List<u8> fails UndeclaredSection {
   claim succeeds == @content.sections.all(section => @known.has(section.name))
+  claim if fails UndeclaredSection(stray) {
+    not @known.has(stray.name) and any section in @content.sections { section.name == stray.name }
+  }
+
   claim if succeeds {
     format.decode(result) returns found
       and found.payload == @content.payload
@@ -79,6 +83,8 @@ pub fn Reader.upgrade<E>(
       and @understands(before.header, :rewriting)
       and after.header.kind == @kind
       and @versions.has(after.header.version)
+      and after.header.version
+        == routes.end_of(@route(before.header, :rewriting).steps, before.header.version)
       and unknown_of(after.header.sections, @sections)
         == unknown_of(before.header.sections, @sections)
   }

@@ -20,6 +20,14 @@ test "a lossy route is taken if it's the only one, and the draft says so" {
   expect draft.route.is_lossy() and draft.wrap() == wrap("note", 3, "hi 4>3")
 }
 
+test "an upgrade takes a lossy route if it's the only one, and loses no section on the way" {
+  var reader = note_reader()
+  reader.conversions.push(lossy(4, 3))
+  sections = [Section { name: "title", need: each(Need.all), bytes: "T" }, ignorable("new")]
+  expect reader.upgrade(wrap("note", 4, "hi", sections), mark_step)
+    == wrap("note", 3, "hi 4>3", sections)
+}
+
 test "a conversion can move data between a known section and the payload" {
   saved = wrap("note", 2, "body", [ignorable("title", "T: "), ignorable("new")])
   upgraded = note_reader().upgrade(saved, (_, edit content) => {
