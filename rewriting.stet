@@ -41,6 +41,15 @@ pub fn Reader.draft<E>(
       and result.known == @sections
   }
 
+  claim if format.decode(saved) returns found
+      and @understands(found.header, :rewriting)
+      and @versions.has(found.header.version) {
+    succeeds
+      and result.version == found.header.version
+      and result.content.payload == found.payload
+      and result.content.sections == known_of(found.header.sections, @sections)
+  }
+
   found = format.decode(saved)
   Opened { version, content, route } = take open(self, found, :rewriting, convert)
   Draft { content, version, route, original: found.header, known: @sections }
@@ -60,6 +69,11 @@ pub fn Draft.wrap(self) -> List<u8> fails UndeclaredSection {
       and found.header.version == @version
       and known_of(found.header.sections, @known) == @content.sections
       and unknown_of(found.header.sections, @known) == unknown_of(@original.sections, @known)
+  }
+
+  // If the reader's sections are as they were, every section stays in its place.
+  claim if @content.sections == known_of(@original.sections, @known) {
+    succeeds and format.decode(result).header.sections == @original.sections
   }
 
   for section in @content.sections {
@@ -89,6 +103,12 @@ pub fn Reader.upgrade<E>(
         == unknown_of(before.header.sections, @sections)
   }
 
+  claim if format.decode(saved) returns found
+      and @understands(found.header, :rewriting)
+      and @versions.has(found.header.version) {
+    succeeds and result == saved
+  }
+
   @draft(saved, convert).wrap()
 }
 
@@ -97,11 +117,13 @@ pub fn Reader.upgrade<E>(
 fn merged(original: [Section], own: [Section], known: [Text]) -> List<Section> {
   proved require every section in own { known.has(section.name) }
   claim known_of(result, known) == own and unknown_of(result, known) == unknown_of(original, known)
+  claim if own == known_of(original, known) { result == original }
 
   var sections = List<Section>(), placed: Size = 0
   for at, section in original {
     invariant placed <= own.size and known_of(sections, known) == own[..placed]
     invariant unknown_of(sections, known) == unknown_of(original[..at], known)
+    invariant if own == known_of(original, known) { sections == original[..at] }
 
     if not known.has(section.name) {
       sections.push(section)
