@@ -84,6 +84,15 @@ pub fn decode(saved: [u8]) -> Decoded fails Invalid {
     }
   }
 
+  // An envelope says where it ends, so no other one starts with it.
+  claim every header: Header {
+    every payload: List<u8> {
+      if succeeds and saved.starts_with(envelope_bytes(header, payload)) {
+        result.header == header and result.payload == payload
+      }
+    }
+  }
+
   var input = cursor.new(checked_body(saved))
   header = read_header(edit input)
   payload = read_sized(edit input)
@@ -109,6 +118,14 @@ pub proof fn a_changed_byte_is_refused(saved: [u8], damaged: [u8], at: Size, byt
 
   end = saved.size - 4
   if at < end { crc.crc32_shows_change(0, saved[..end], at, byte) }
+}
+
+// If a sound envelope is cut short, or has more after it, it's refused whatever its last bytes are.
+pub proof fn a_changed_length_is_refused(shorter: [u8], longer: [u8]) {
+  require shorter.size < longer.size and longer.starts_with(shorter)
+
+  claim if decode(longer) succeeds { decode(shorter) fails }
+  claim if decode(shorter) succeeds { decode(longer) fails }
 }
 
 spec fn is_sealed(saved: [u8]) -> Bool {

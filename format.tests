@@ -71,6 +71,16 @@ test "an envelope that's cut short or has more after it is refused" {
   expect decode(saved + [0]) fails :damaged
 }
 
+test "a cut is refused even where the payload holds the checksum of what's before it" {
+  header = sample_header()
+  start = encode(header, [0; 8])
+  payload_at = start.size - 12
+  cut = sealed(start[5..payload_at])
+  saved = encode(header, cut[payload_at..] + [1, 2, 3, 4])
+  expect saved.starts_with(cut) and decode(saved) succeeds
+  expect decode(cut) fails :malformed
+}
+
 test "a right checksum doesn't excuse a body of the wrong length" {
   body = sample_body()
   for size in 0..body.size { expect decode(sealed(body[..size])) fails :malformed }
