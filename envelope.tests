@@ -13,3 +13,16 @@ test "a verdict shows the steps, and whether they lose anything" {
     and route.steps == [step]
     and route.is_lossy() == (version == 3)
 }
+
+test "each failure says what went wrong" {
+  expect "{Invalid.not_an_envelope}" == "the bytes aren't an envelope"
+  expect "{Invalid.unknown_revision(2)}" == "the envelope's layout has the unknown revision 2"
+  expect "{Invalid.damaged}" == "the envelope is damaged or cut short"
+  expect "{Invalid.malformed}" == "the envelope was written wrongly"
+  expect "{Refusal.wrong_kind("song")}" == "the envelope holds another kind of payload, song"
+  expect "{Refusal.unknown_section("index")}" == "the envelope needs the unknown section index"
+  expect "{Refusal.no_route(4)}" == "no conversions lead from version 4 to one that can be used"
+  expect "{UndeclaredSection { name: "new" }}" == "the reader doesn't declare the section new"
+  expect "{NoConverter { step: lossless(1, 2) }}"
+    == "no function was given to convert version 1 to version 2"
+}

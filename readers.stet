@@ -39,11 +39,13 @@ Refusal is Shown {
 // Whether the reader has the right kind, and knows every section that guards this purpose. It's
 // written apart from `guards` and `knows`, so that a slip in those can't change it too.
 pub spec fn Reader.understands(self, header: Header, purpose: Purpose) -> Bool {
-  header.kind == @kind and every section in header.sections {
-    @sections.has(section.name)
-      or section.need == :ignorable
-      or (section.need == :for_writing and purpose == :reading)
-  }
+  header.kind == @kind and every section in header.sections { @may_pass(section, purpose) }
+}
+
+spec fn Reader.may_pass(self, section: Section, purpose: Purpose) -> Bool {
+  @sections.has(section.name)
+    or section.need == :ignorable
+    or (section.need == :for_writing and purpose == :reading)
 }
 
 // The versions that the reader declared for this purpose.
@@ -62,11 +64,23 @@ pub spec fn Reader.can_open_by(
     and routes.is_route(steps, @conversions, header.version, @declared(purpose))
 }
 
+// Whether this is the first reason that applies: the kind, then each section, then the version.
+spec fn Reader.is_first_obstacle(self, why: Refusal, header: Header, purpose: Purpose) -> Bool {
+  match why {
+    :wrong_kind(kind) => kind == header.kind and kind != @kind
+    :unknown_section(name) => header.kind == @kind
+      and header.sections.find_where(section => not @may_pass(section, purpose)) is some(at)
+      and header.sections[at].name == name
+    :no_route(version) => version == header.version and @understands(header, purpose)
+  }
+}
+
 // Says whether this reader may open an envelope for `purpose`, and by which steps.
 pub fn Reader.verdict(self, header: Header, purpose: Purpose) -> Verdict {
   claim (result is :allowed)
     == (@understands(header, purpose) and @declared(purpose).has(header.version))
   claim if result is :upgrade_first(route) { @can_open_by(route.steps, header, purpose) }
+  claim if result is :refused(why) { @is_first_obstacle(why, header, purpose) }
 
   // A reader that has any way to use the payload isn't refused, and is given the best way.
   claim every other: List<Conversion> {
@@ -99,6 +113,7 @@ pub fn Reader.verdict(self, header: Header, purpose: Purpose) -> Verdict {
 // The same decision for code that acts on it. The route is empty if no conversion is needed.
 fn Reader.route(self, header: Header, purpose: Purpose) -> Route fails Refusal {
   claim if succeeds { @can_open_by(result.steps, header, purpose) }
+  claim if fails Refusal(why) { @is_first_obstacle(why, header, purpose) }
   claim if @understands(header, purpose) and @declared(purpose).has(header.version) {
     succeeds and result.steps.is_empty()
   }

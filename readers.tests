@@ -56,6 +56,18 @@ test "the kind is judged first, and then the sections" {
   expect both(9, sections).0 == :refused(:unknown_section("Known"))
 }
 
+test "a refusal names the first section that guards the purpose" {
+  sections = [
+    Section { name: "color", need: :ignorable },
+    Section { name: "known", need: :for_reading },
+    Section { name: "index", need: :for_writing },
+    Section { name: "cipher", need: :for_reading },
+    Section { name: "zipped", need: :for_reading },
+  ]
+  expect both(3, sections)
+    == (:refused(:unknown_section("cipher")), :refused(:unknown_section("index")))
+}
+
 test "a reader that writes no version may only read" {
   viewer = Reader { kind: "note", versions: [], read_only_versions: [1] }
   header = Header { kind: "note", version: 1, sections: [] }
