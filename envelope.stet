@@ -32,6 +32,8 @@ pub type UndeclaredSection = readers.UndeclaredSection
 // Returns the bytes to save for a new payload. To change a saved one, use `Reader.draft`, which
 // keeps the sections that you don't know.
 pub fn wrap(kind: Str, version: Version, payload: [u8], sections: [Section] = []) -> List<u8> {
+  claim never panics
+  claim terminates
   claim format.decode(result) returns found
     and found.header.kind == kind
     and found.header.version == version
@@ -43,6 +45,8 @@ pub fn wrap(kind: Str, version: Version, payload: [u8], sections: [Section] = []
 
 // Checks a whole envelope and returns its header, without opening the payload.
 pub fn inspect(saved: [u8]) -> Header fails Invalid {
+  claim never panics
+  claim terminates
   claim succeeds == (format.decode(saved) succeeds)
   claim if succeeds { result == format.decode(saved).header }
 

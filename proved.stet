@@ -46,6 +46,10 @@ spec fn is_carried_out(verdict: Verdict) -> Bool {
 }
 
 pub fn read(reader: Reader, saved: [u8]) -> Opened fails Invalid | Refusal | StepFailed {
+  // No bytes can crash it or hang it, which would leave the other claims true.
+  claim never panics
+  claim terminates
+
   // Not even a conversion sees a payload that its reader mayn't read.
   claim before Converter.convert(_, _) {
     format.decode(saved) returns found and reader.understands(found.header, :reading)
@@ -97,6 +101,9 @@ pub fn read(reader: Reader, saved: [u8]) -> Opened fails Invalid | Refusal | Ste
 }
 
 pub fn draft(reader: Reader, saved: [u8]) -> Draft fails Invalid | Refusal | StepFailed {
+  claim never panics
+  claim terminates
+
   claim before Converter.convert(_, _) {
     format.decode(saved) returns found and reader.understands(found.header, :rewriting)
   }
@@ -141,6 +148,9 @@ pub fn draft(reader: Reader, saved: [u8]) -> Draft fails Invalid | Refusal | Ste
 
 pub fn upgrade(reader: Reader, saved: [u8]) -> List<u8>
     fails Invalid | Refusal | StepFailed | UndeclaredSection {
+  claim never panics
+  claim terminates
+
   claim before Converter.convert(_, _) {
     format.decode(saved) returns found and reader.understands(found.header, :rewriting)
   }

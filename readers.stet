@@ -77,6 +77,8 @@ spec fn Reader.is_first_obstacle(self, why: Refusal, header: Header, purpose: Pu
 
 // Says whether this reader may open an envelope for `purpose`, and by which steps.
 pub fn Reader.verdict(self, header: Header, purpose: Purpose) -> Verdict {
+  claim never panics
+  claim terminates
   claim (result is :allowed)
     == (@understands(header, purpose) and @declared(purpose).has(header.version))
   claim if result is :upgrade_first(route) { @can_open_by(route.steps, header, purpose) }

@@ -57,6 +57,8 @@ pub fn Reader.draft<E>(
 
 // Returns the bytes to save in place of the original.
 pub fn Draft.wrap(self) -> List<u8> fails UndeclaredSection {
+  claim never panics
+  claim terminates
   claim succeeds == @content.sections.all(section => @known.has(section.name))
   claim if fails UndeclaredSection(stray) {
     not @known.has(stray.name) and any section in @content.sections { section.name == stray.name }
