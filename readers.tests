@@ -26,6 +26,19 @@ test "each purpose gets the route that it needs" {
   expect both(4) == (:refused(:no_route(4)), :refused(:no_route(4)))
 }
 
+test "a tie goes to the highest version, even a read-only one, and then to the first declared" {
+  to_four = Conversion { from: 1, to: 4, is_lossy: false }
+  four_to_three = Conversion { from: 4, to: 3, is_lossy: false }
+  header = Header { kind: "note", version: 1, sections: [] }
+  var reader = sample_reader()
+  reader.read_only_versions.push(4)
+  reader.conversions.extend([to_four, four_to_three])
+  expect reader.verdict(header, :reading) == by_steps([to_four])
+  expect reader.verdict(header, :rewriting) == by_steps([one_to_two, two_to_three])
+  reader.conversions.reverse()
+  expect reader.verdict(header, :rewriting) == by_steps([to_four, four_to_three])
+}
+
 test "an unknown section stops just the uses that it guards" {
   refused = Verdict.refused(:unknown_section("new"))
   expect both(3, [Section { name: "new", need: :ignorable }]) == (:allowed, :allowed)

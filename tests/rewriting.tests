@@ -57,6 +57,11 @@ test "an unknown necessary section stops an edit and an upgrade, before any step
     )
 }
 
+test "an old version isn't drafted as a new one when there's no converter" {
+  expect note_reader().draft(wrap("note", 2, "hi")) fails envelope.NoConverter { step }
+    and step == lossless(2, 3)
+}
+
 test "a section that the reader doesn't declare can't be written" {
   saved = wrap("note", 2, "hi", [ignorable("new", "theirs")])
   expect note_reader().upgrade(saved, (_, edit content) => {
