@@ -88,24 +88,49 @@ upgrade holds the payload three times: the original, the converted copy and the 
 
 ## What's proved
 
-- `read`, `draft` and `upgrade` never return a payload, or pass it to `convert`, if it's of another
-  kind or has an unknown section that guards that use.
-- A draft is wrapped with exactly its content, and with every unknown section of the original,
-  unchanged and in order. An upgrade keeps those sections too.
-- A route is made of the reader's own conversions, and leads to a version that it declared. No other
-  route has fewer lossy steps, or as many and fewer steps in all. So a lossless one always wins.
-- `verdict`, `read` and `draft` never refuse a reader that has the right kind, the necessary
-  sections and any route.
-- `read` and `draft` run the route's steps once each, in order. After a step fails, no other is run,
-  and neither they nor `upgrade` return anything.
-- A header and payload that are encoded decode as they were, and no other bytes decode to them.
-  Changing any one byte of an envelope gets it refused.
+The numbers are those of the rules in NOTES.md.
 
-The rules about `convert` are proved in proved.stet, for a converter that may change the content in
-any way, or fail. The original can't change, since every call only borrows it.
+1. `read`, `draft` and `upgrade` never return a payload, or pass it to `convert`, if it's of another
+   kind or has an unknown section that guards that use.
+2. A draft is wrapped with exactly its content, and with every unknown section of the original,
+   unchanged and in order. An upgrade keeps those sections too. If no conversion is needed,
+   `upgrade` returns the same bytes, and a draft whose sections weren't edited keeps them all in
+   their places.
+3. A verdict's route is made of the reader's own conversions. No other route has fewer lossy steps,
+   or as many and fewer steps in all, so a lossless one always wins. `read`, `draft` and `upgrade`
+   run the verdict's steps once each, in order, and no others.
+4. After a step fails, no other is run, nothing is returned, and the caller gets that failure. The
+   original can't change, since every call only borrows it.
+5. What `wrap` is given is what `inspect` and `read` find, and no other bytes decode to it. The
+   first step gets the payload and all the known sections, and each later one gets what the last one
+   left. What's left at the end is what `read` and `draft` return, and what `upgrade` writes.
+   `content.section` finds the first section with exactly that name. An envelope is refused if any
+   one byte is changed, if it's cut short, or if it has more after it.
+6. A reader that has the right kind, the necessary sections and any route is never refused, and it
+   gets the version at the route's end, which is one that it declared. `read`, `draft` and `upgrade`
+   only fail for bad bytes, with the verdict's refusal or with a step's failure, or in `upgrade`,
+   because the last step left an undeclared section. A refusal names the first reason that applies.
 
-These are only tested: that the bytes are laid out as above; the one-line helpers `wrap`, `inspect`,
-`lossless`, `lossy` and `content.section`; that each step gets what the last one made, and the caller
-the final result; that `upgrade` runs the same steps as `draft`; how ties between routes are broken;
-which reason a failure gives; that truncated envelopes are refused; and that an unchanged draft gives
-the same bytes. test/large.stet runs a 256 MiB payload, a million sections and a million conversions.
+No bytes or reader can make `wrap`, `inspect`, `verdict`, `read`, `draft`, `draft.wrap` or `upgrade`
+panic or run forever.
+
+### Where the proofs stop
+
+- The rules about `convert` are proved in proved.stet, for a converter that may change the content
+  in any way, or fail. Nothing checks that yours is right, that it returns without a panic, or that
+  a step which you call `lossless` loses nothing.
+- Other damage, to several bytes, is only caught by the checksum and the layout. About one random
+  change in four billion has the right checksum.
+- They rely on the claims of Stet's own libraries, such as its CRC-32, and say nothing of how much
+  time or memory a call takes.
+
+### What's only tested
+
+- That the bytes are laid out as above, against an envelope that was worked by hand.
+- How ties between routes are broken, against a search of every route.
+- Where a reader's sections go among the unknown ones once they've been edited or converted.
+  tests/model.tests compares that, and all of `read`, `draft` and `upgrade`, with a plain version.
+- That a call which needs a `convert` and has none fails with `NoConverter`.
+- Which kind of `Invalid` bad bytes give, and the words of each failure.
+- Size and speed: test/large.stet runs a 256 MiB payload, a million sections and a million
+  conversions.
