@@ -1,0 +1,35 @@
+#!/bin/sh
+# Adds the package to a new project, as README.md says to, and runs a program there. The compiler
+# treats an added package differently from one that's in the same folder, so tests/ can't do this.
+set -eu
+
+package=$PWD
+folder=$(mktemp -d)
+trap 'rm -rf "$folder"' EXIT
+stet new "$folder/user" tool empty >/dev/null
+cd "$folder/user"
+stet add "$package" vendor/envelope >/dev/null
+
+# Runs src/main.stet, which has to print $1.
+expect_output() {
+  printed=$(stet run src/main.stet) && [ "$printed" = "$1" ] && return
+  echo "This should print '$1', and printed '$printed':"
+  cat src/main.stet
+  exit 1
+}
+
+# A function that lists no failures has to be able to make the call $1, which gives $2.
+expect_call() {
+  cat >src/main.stet <<END
+import vendor/envelope { Reader }
+
+const notes = Reader { kind: "note", versions: [1] }
+
+fn call(saved: [u8]) -> Int { $1 }
+
+fn main() { Console.print("{call(envelope.wrap("note", 1, "tea"))}") }
+END
+  expect_output "$2"
+}
+
+expect_call 'notes.read(saved).version' 1
