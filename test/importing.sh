@@ -1,5 +1,5 @@
 #!/bin/sh
-# Adds the package to a new project, as README.md says to, and runs a program there. The compiler
+# Adds the package to a new project, as README.md says to, and runs programs there. The compiler
 # treats an added package differently from one that's in the same folder, so tests/ can't do this.
 set -eu
 
@@ -18,12 +18,17 @@ expect_output() {
   exit 1
 }
 
-# A function that lists no failures has to be able to make the call $1, which gives $2.
+# A function that lists no failures has to be able to make the call $1, which gives $2. Each call
+# has a program to itself, since one call can work out failures that another would be missing.
 expect_call() {
   cat >src/main.stet <<END
 import vendor/envelope { Reader }
 
 const notes = Reader { kind: "note", versions: [1] }
+
+data Broken {}
+
+fn convert(_step: envelope.Conversion, edit _content: envelope.Content) { fail Broken {} }
 
 fn call(saved: [u8]) -> Int { $1 }
 
@@ -32,4 +37,15 @@ END
   expect_output "$2"
 }
 
+expect_call 'envelope.inspect(saved).version' 1
 expect_call 'notes.read(saved).version' 1
+expect_call 'notes.read(saved, convert).version' 1
+expect_call 'notes.draft(saved).wrap().size' 44
+expect_call 'notes.draft(saved, convert).wrap().size' 44
+expect_call 'notes.upgrade(saved, convert).size' 44
+
+# Callers copy the example in README.md.
+sed -n '/^```stet$/,/^```$/p' "$package/README.md" | grep -v '^```' >src/main.stet
+expect_output 'tea
+milk
+version 2, with color'
