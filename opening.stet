@@ -31,8 +31,11 @@ NoConverter is Shown {
   }
 }
 
-// The default for `convert`, which suits a reader that has no conversions.
-pub fn no_converter(step: Conversion, edit _content: Content) { fail NoConverter { step } }
+// The default for `convert`, which suits a reader that has no conversions. It has to list its
+// failure, or a caller in another package may not compile.
+pub fn no_converter(step: Conversion, edit _content: Content) fails NoConverter {
+  fail NoConverter { step }
+}
 
 // Opens an envelope for reading. If its version has to be converted, `convert` is called for each
 // step of the route in turn, on a copy. Its first failure ends the call.
