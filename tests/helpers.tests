@@ -21,3 +21,9 @@ pub fn ignorable(name: Str, bytes: [u8] = []) -> Section {
 pub fn mark_step(step: Conversion, edit content: Content) {
   content.payload.extend(" {step.from}>{step.to}")
 }
+
+// Scrambles the payload, and says so in a section that `note_reader` doesn't know.
+pub fn zip_step(_step: Conversion, edit content: Content) {
+  content.payload.reverse()
+  content.sections.push(Section { name: "zipped", need: :for_reading })
+}

@@ -1,5 +1,5 @@
 import envelope { Content, NoConverter, Refusal, Section, lossless, wrap }
-import ./helpers { Broken, ignorable, mark_step, note_reader }
+import ./helpers { Broken, ignorable, mark_step, note_reader, zip_step }
 
 test "a version that the reader understands is read as it is" {
   version = u32(each(2, 3))
@@ -59,4 +59,9 @@ test "a damaged payload isn't read" {
   var saved = wrap("note", 3, "hi")
   saved[saved.size - 5] = 'o'
   expect note_reader().read(saved) fails envelope.Invalid.damaged
+}
+
+test "a payload isn't read if a conversion leaves it needing a section that the reader lacks" {
+  saved = wrap("note", 1, "hi")
+  expect note_reader().read(saved, zip_step) fails
 }

@@ -1,5 +1,5 @@
 import envelope { Need, Refusal, Section, UndeclaredSection, inspect, lossless, lossy, wrap }
-import ./helpers { Broken, ignorable, mark_step, note_reader }
+import ./helpers { Broken, ignorable, mark_step, note_reader, zip_step }
 
 test "an upgrade runs the route, and carries unknown sections along" {
   sections = [ignorable("new", [0, 0xff]), ignorable("title", "T"), ignorable("new", "2")]
@@ -67,6 +67,11 @@ test "a section that the reader doesn't declare can't be written" {
   expect note_reader().upgrade(saved, (_, edit content) => {
     content.sections.push(ignorable("new", "mine"))
   }) fails UndeclaredSection { name: "new" }
+}
+
+test "a payload isn't drafted if a conversion leaves it needing a section that the reader lacks" {
+  saved = wrap("note", 2, "hi")
+  expect note_reader().draft(saved, zip_step) fails
 }
 
 test "a conversion that fails halfway leaves the original, which can be tried again" {
