@@ -55,6 +55,11 @@ pub fn read(reader: Reader, saved: [u8]) -> Opened fails Invalid | Refusal | Ste
     format.decode(saved) returns found and reader.understands(found.header, :reading)
   }
 
+  // That holds for the sections that a conversion adds too, both for later steps and for the
+  // caller.
+  claim before Converter.convert(_, given) { reader.may_pass_all(given.sections, :reading) }
+  claim if succeeds { reader.may_pass_all(result.content.sections, :reading) }
+
   // No step follows one that failed, and nothing is returned after it.
   claim before Converter.convert(_, _) { Converter.convert never failed }
   claim if succeeds { Converter.convert never failed }
@@ -108,6 +113,8 @@ pub fn draft(reader: Reader, saved: [u8]) -> Draft fails Invalid | Refusal | Ste
     format.decode(saved) returns found and reader.understands(found.header, :rewriting)
   }
 
+  claim before Converter.convert(_, given) { reader.may_pass_all(given.sections, :rewriting) }
+  claim if succeeds { reader.may_pass_all(result.content.sections, :rewriting) }
   claim before Converter.convert(_, _) { Converter.convert never failed }
   claim if succeeds { Converter.convert never failed }
   claim if succeeds {
@@ -155,6 +162,7 @@ pub fn upgrade(reader: Reader, saved: [u8]) -> List<u8>
     format.decode(saved) returns found and reader.understands(found.header, :rewriting)
   }
 
+  claim before Converter.convert(_, given) { reader.may_pass_all(given.sections, :rewriting) }
   claim before Converter.convert(_, _) { Converter.convert never failed }
   claim if succeeds { Converter.convert never failed }
   claim before Converter.convert(_, given) {

@@ -39,7 +39,11 @@ Refusal is Shown {
 // Whether the reader has the right kind, and knows every section that guards this purpose. It's
 // written apart from `guards` and `knows`, so that a slip in those can't change it too.
 pub spec fn Reader.understands(self, header: Header, purpose: Purpose) -> Bool {
-  header.kind == @kind and every section in header.sections { @may_pass(section, purpose) }
+  header.kind == @kind and @may_pass_all(header.sections, purpose)
+}
+
+pub spec fn Reader.may_pass_all(self, sections: [Section], purpose: Purpose) -> Bool {
+  every section in sections { @may_pass(section, purpose) }
 }
 
 spec fn Reader.may_pass(self, section: Section, purpose: Purpose) -> Bool {
