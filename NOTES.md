@@ -23,8 +23,8 @@
   the first.
 - On rewriting, the reader's sections take the places of the known ones in order, and any more go at
   the end. So a rewrite that changes nothing gives the same bytes.
-- Wrapping a draft fails with `UndeclaredSection` if its content has a section that the reader
-  doesn't list.
+- A conversion may add an undeclared section that doesn't guard the call's use. It's then in
+  `content`, but it can't be written.
 - A version that the reader can use as it is isn't converted. To have an old one upgraded on
   rewriting, list it in `read_only_versions`, or not at all.
 - A conversion may go to a lower version, and a route may pass through versions that the reader

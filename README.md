@@ -55,10 +55,12 @@ meets verdicts, refusals and a lossy conversion. If you keep envelopes in files,
 
 `read` and `draft` don't need a `convert` if the reader has no conversions. A call fails with
 `Invalid` for bad bytes, a `Refusal` where the verdict is one, or whatever your `convert` failed with.
+Declare any section that you add, in a conversion or an edit. Otherwise writing it fails with
+`UndeclaredSection`, and so does a call as soon as a step adds one that guards that call's use.
 
 A `Reader` lists the `versions` that it reads and writes, any `read_only_versions`, the names of the
 `sections` that it knows, and its `conversions`, each `lossless(from, to)` or `lossy(from, to)`.
-`content` has the payload and just those known sections. The others go by their `need`:
+`content` starts with the payload and just those known sections. The others go by their `need`:
 
 | An unknown section that's | Reading | Rewriting or upgrading |
 |-|-|-|
@@ -91,7 +93,7 @@ upgrade holds the payload three times: the original, the converted copy and the 
 The numbers are those of the rules in NOTES.md.
 
 1. `read`, `draft` and `upgrade` never return a payload, or pass it to `convert`, if it's of another
-   kind or has an unknown section that guards that use.
+   kind or has an unknown section that guards that use, whether it was saved or a step added it.
 2. A draft is wrapped with exactly its content, and with every unknown section of the original,
    unchanged and in order. An upgrade keeps those sections too. If no conversion is needed,
    `upgrade` returns the same bytes, and a draft whose sections weren't edited keeps them all in
@@ -108,8 +110,9 @@ The numbers are those of the rules in NOTES.md.
    one byte is changed, if it's cut short, or if it has more after it.
 6. A reader that has the right kind, the necessary sections and any route is never refused, and it
    gets the version at the route's end, which is one that it declared. `read`, `draft` and `upgrade`
-   only fail for bad bytes, with the verdict's refusal or with a step's failure, or in `upgrade`,
-   because the last step left an undeclared section. A refusal names the first reason that applies.
+   only fail for bad bytes, with the verdict's refusal, with a step's failure, or because a step
+   added an unknown section that guards that use. `upgrade` also fails if the last step left any
+   undeclared section. A refusal names the first reason that applies.
 
 No bytes or reader can make `wrap`, `inspect`, `verdict`, `read`, `draft`, `draft.wrap` or `upgrade`
 panic or run forever.

@@ -22,6 +22,15 @@ pub fn Content.section(self, name: Str) -> [u8]? {
 // What a reader gets: content of a version that it understands, and the route that led there.
 pub data Opened { version: Version, content: Content, route: Route }
 
+// A conversion or an edit added a section that its reader doesn't declare. If it's necessary, the
+// reader can't use the payload. Even if it isn't, writing it could shadow another program's
+// section.
+pub data UndeclaredSection { name: Text }
+
+UndeclaredSection is Shown {
+  fn text(self) -> Text { "the reader doesn't declare the section {@name}" }
+}
+
 // A conversion had to be run, and the call was given no function to run it.
 pub data NoConverter { step: Conversion }
 
@@ -38,12 +47,13 @@ pub fn no_converter(step: Conversion, edit _content: Content) fails NoConverter 
 }
 
 // Opens an envelope for reading. If its version has to be converted, `convert` is called for each
-// step of the route in turn, on a copy. Its first failure ends the call.
+// step of the route in turn, on a copy. Its first failure ends the call, and so does a step that
+// adds an unknown section that's necessary for reading.
 pub fn Reader.read<E>(
   self,
   saved: [u8],
   convert: fn(Conversion, edit Content) fails E = no_converter,
-) -> Opened fails Invalid | Refusal | E {
+) -> Opened fails Invalid | Refusal | UndeclaredSection | E {
   claim if succeeds {
     format.decode(saved) returns found
       and @can_open_by(result.route.steps, found.header, :reading)
@@ -70,7 +80,7 @@ fn open<E>(
   found: format.Decoded,
   purpose: Purpose,
   convert: fn(Conversion, edit Content) fails E,
-) -> Opened fails Refusal | E {
+) -> Opened fails Refusal | UndeclaredSection | E {
   claim if succeeds {
     reader.can_open_by(result.route.steps, found.header, purpose)
       and result.route == reader.route(found.header, purpose)
@@ -85,6 +95,14 @@ fn open<E>(
   route = reader.route(found.header, purpose)
   sections = found.header.sections.filter(section => reader.knows(section))
   var content = Content { payload: found.payload, sections }
-  for step in route.steps { convert(step, edit content) }
+  for step in route.steps {
+    convert(step, edit content)
+
+    // A section that a step adds guards the payload just as a saved one does.
+    if reader.first_barrier(content.sections, purpose) is some(name) {
+      fail UndeclaredSection { name }
+    }
+  }
+
   Opened { version: route.steps.last()?.to else found.header.version, content, route }
 }

@@ -3,7 +3,9 @@
 
 import ./envelope
 import ./format { Invalid, Section, Version }
-import ./readers { Content, Draft, Opened, Reader, Refusal, UndeclaredSection, Verdict, known_of }
+import ./readers {
+  Content, Draft, Opened, Purpose, Reader, Refusal, UndeclaredSection, Verdict, known_of,
+}
 import ./routes { Conversion }
 
 // The code tells one failure from another.
@@ -45,7 +47,15 @@ spec fn is_carried_out(verdict: Verdict) -> Bool {
   }
 }
 
-pub fn read(reader: Reader, saved: [u8]) -> Opened fails Invalid | Refusal | StepFailed {
+// Whether the last step left a section of this name, which is unknown and guards this purpose.
+spec fn was_barred_by(name: Str, reader: Reader, purpose: Purpose) -> Bool {
+  last Converter.convert(_, left) returned _ and any section in left.sections {
+    section.name == name and not reader.may_pass(section, purpose)
+  }
+}
+
+pub fn read(reader: Reader, saved: [u8]) -> Opened
+    fails Invalid | Refusal | StepFailed | UndeclaredSection {
   // No bytes can crash it or hang it, which would leave the other claims true.
   claim never panics
   claim terminates
@@ -82,7 +92,7 @@ pub fn read(reader: Reader, saved: [u8]) -> Opened fails Invalid | Refusal | Ste
   // It keeps to the verdict: unless that's a refusal, only a conversion can make it fail.
   claim if format.decode(saved) returns found
       and reader.verdict(found.header, :reading) is not :refused(_) {
-    succeeds or Converter.convert failed _
+    succeeds or Converter.convert failed _ or fails UndeclaredSection(_)
   }
 
   // The steps are the verdict's, even in a call that goes on to fail, and none is left out.
@@ -102,10 +112,14 @@ pub fn read(reader: Reader, saved: [u8]) -> Opened fails Invalid | Refusal | Ste
 
   claim if fails StepFailed(why) { Converter.convert failed why }
 
+  // Or else a step added a section that the reader would have to know.
+  claim if fails UndeclaredSection(stray) { was_barred_by(stray.name, reader, :reading) }
+
   reader.read(saved, (step, edit content) => Converter.convert(step, edit content))
 }
 
-pub fn draft(reader: Reader, saved: [u8]) -> Draft fails Invalid | Refusal | StepFailed {
+pub fn draft(reader: Reader, saved: [u8]) -> Draft
+    fails Invalid | Refusal | StepFailed | UndeclaredSection {
   claim never panics
   claim terminates
 
@@ -132,7 +146,7 @@ pub fn draft(reader: Reader, saved: [u8]) -> Draft fails Invalid | Refusal | Ste
 
   claim if format.decode(saved) returns found
       and reader.verdict(found.header, :rewriting) is not :refused(_) {
-    succeeds or Converter.convert failed _
+    succeeds or Converter.convert failed _ or fails UndeclaredSection(_)
   }
 
   claim before Converter.convert(step, _) {
@@ -149,6 +163,7 @@ pub fn draft(reader: Reader, saved: [u8]) -> Draft fails Invalid | Refusal | Ste
   }
 
   claim if fails StepFailed(why) { Converter.convert failed why }
+  claim if fails UndeclaredSection(stray) { was_barred_by(stray.name, reader, :rewriting) }
 
   reader.draft(saved, (step, edit content) => Converter.convert(step, edit content))
 }
@@ -196,11 +211,18 @@ pub fn upgrade(reader: Reader, saved: [u8]) -> List<u8>
 
   claim if fails StepFailed(why) { Converter.convert failed why }
 
-  // Or else the last step left a section that the reader doesn't declare.
+  // Or else a step added a section that the reader would have to know, or the route's last step
+  // left any that it doesn't declare.
   claim if fails UndeclaredSection(stray) {
     not reader.sections.has(stray.name)
       and last Converter.convert(_, left) returned _
       and any section in left.sections { section.name == stray.name }
+  }
+
+  claim if fails UndeclaredSection(stray) {
+    was_barred_by(stray.name, reader, :rewriting)
+      or (format.decode(saved) returns found
+        and is_carried_out(reader.verdict(found.header, :rewriting)))
   }
 
   upgraded = reader.upgrade(saved, (step, edit content) => Converter.convert(step, edit content))

@@ -46,7 +46,7 @@ pub spec fn Reader.may_pass_all(self, sections: [Section], purpose: Purpose) -> 
   every section in sections { @may_pass(section, purpose) }
 }
 
-spec fn Reader.may_pass(self, section: Section, purpose: Purpose) -> Bool {
+pub spec fn Reader.may_pass(self, section: Section, purpose: Purpose) -> Bool {
   @sections.has(section.name)
     or section.need == :ignorable
     or (section.need == :for_writing and purpose == :reading)
@@ -129,12 +129,18 @@ fn Reader.route(self, header: Header, purpose: Purpose) -> Route fails Refusal {
   }
 
   if header.kind != @kind { fail :wrong_kind(header.kind) }
-  for section in header.sections {
-    if guards(section.need, purpose) and not @knows(section) { fail :unknown_section(section.name) }
-  }
-
+  if @first_barrier(header.sections, purpose) is some(name) { fail :unknown_section(name) }
   route = routes.best_route(@conversions, header.version, @usable_versions(purpose))
   route else fail :no_route(header.version)
+}
+
+// Returns the name of the first unknown section that guards this purpose.
+fn Reader.first_barrier(self, sections: [Section], purpose: Purpose) -> Text? {
+  for section in sections {
+    if guards(section.need, purpose) and not @knows(section) { return section.name }
+  }
+
+  none
 }
 
 fn Reader.knows(self, section: Section) -> Bool { @sections.has(section.name) }

@@ -16,21 +16,13 @@ pub type Draft {
     @known.has(section.name) or section.need == :ignorable
   }
 
-// A conversion or an edit added a section that its reader doesn't declare. Writing it could shadow
-// another program's section, or lock the reader out of its own data.
-pub data UndeclaredSection { name: Text }
-
-UndeclaredSection is Shown {
-  fn text(self) -> Text { "the reader doesn't declare the section {@name}" }
-}
-
 // Opens an envelope for rewriting. It calls `convert` as `read` does, until it has a version that
 // the reader can write.
 pub fn Reader.draft<E>(
   self,
   saved: [u8],
   convert: fn(Conversion, edit Content) fails E = no_converter,
-) -> Draft fails Invalid | Refusal | E {
+) -> Draft fails Invalid | Refusal | UndeclaredSection | E {
   claim if succeeds {
     format.decode(saved) returns found
       and @can_open_by(result.route.steps, found.header, :rewriting)

@@ -99,6 +99,12 @@ fn Case.model_open(self, purpose: Purpose) -> (Outcome, List<Call>) {
     if @turns[at].is_failure { return (:broken(step), calls) }
     content = @turns[at].leaves
     version = step.to
+
+    // The reader has to accept these sections as it would in an envelope.
+    left = envelope.Header { kind: @kind, version, sections: content.sections }
+    if @reader.verdict(left, purpose) is :refused(:unknown_section(name)) {
+      return (:undeclared(name), calls)
+    }
   }
 
   (:opened(version, steps, content), calls)

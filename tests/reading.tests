@@ -1,4 +1,4 @@
-import envelope { Content, NoConverter, Refusal, Section, lossless, wrap }
+import envelope { Content, NoConverter, Refusal, Section, UndeclaredSection, lossless, wrap }
 import ./helpers { Broken, ignorable, mark_step, note_reader, zip_step }
 
 test "a version that the reader understands is read as it is" {
@@ -61,7 +61,19 @@ test "a damaged payload isn't read" {
   expect note_reader().read(saved) fails envelope.Invalid.damaged
 }
 
+test "a conversion may add a section that's known, or that doesn't guard reading" {
+  section = each(
+    Section { name: "tags", need: :for_reading },
+    Section { name: "index", need: :for_writing },
+    ignorable("new"),
+  )
+
+  saved = wrap("note", 1, "hi")
+  opened = note_reader().read(saved, (_, edit content) => content.sections.push(section))
+  expect opened.content == Content { payload: "hi", sections: [section] }
+}
+
 test "a payload isn't read if a conversion leaves it needing a section that the reader lacks" {
   saved = wrap("note", 1, "hi")
-  expect note_reader().read(saved, zip_step) fails
+  expect note_reader().read(saved, zip_step) fails UndeclaredSection { name: "zipped" }
 }

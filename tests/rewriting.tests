@@ -71,7 +71,18 @@ test "a section that the reader doesn't declare can't be written" {
 
 test "a payload isn't drafted if a conversion leaves it needing a section that the reader lacks" {
   saved = wrap("note", 2, "hi")
-  expect note_reader().draft(saved, zip_step) fails
+  expect note_reader().draft(saved, zip_step) fails UndeclaredSection { name: "zipped" }
+}
+
+test "no step follows one that adds an unknown necessary section" {
+  var calls = 0
+  expect note_reader().upgrade(wrap("note", 0, "hi"), (step, edit content) => {
+    calls += 1
+    content.sections.clear()
+    if step.from == 0 { zip_step(step, edit content) }
+  }) fails UndeclaredSection { name: "zipped" }
+
+  expect calls == 1
 }
 
 test "a conversion that fails halfway leaves the original, which can be tried again" {
