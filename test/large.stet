@@ -27,6 +27,14 @@ fn carries_many_sections(count: Size) -> Bool {
   reader.draft(saved).wrap() == saved
 }
 
+// A tool that edits any envelope declares whatever sections it finds there.
+fn knows_many_sections(count: Size) -> Bool {
+  sections = List.filled_by(count, i => Section { name: "s{i}", need: :for_reading })
+  saved = envelope.wrap("blob", 1, "", sections)
+  names = envelope.inspect(saved).sections.map(section => section.name)
+  Reader { kind: "blob", versions: [1], sections: names }.draft(saved).wrap() == saved
+}
+
 // Every version also has a lossy shortcut to the last one.
 fn follows_long_route(last: u32) -> Bool {
   var reader = Reader { kind: "blob", versions: [last] }
@@ -42,5 +50,6 @@ fn follows_long_route(last: u32) -> Bool {
 fn main() {
   check("a payload of 256 MiB", () => upgrades_large_payload(256 << 20))
   check("a million sections", () => carries_many_sections(1_000_000))
+  check("a million known sections", () => knows_many_sections(1_000_000))
   check("a million conversions", () => follows_long_route(500_000))
 }
