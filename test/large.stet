@@ -35,6 +35,28 @@ fn knows_many_sections(count: Size) -> Bool {
   Reader { kind: "blob", versions: [1], sections: names }.draft(saved).wrap() == saved
 }
 
+// Every list that's searched is long here, and so is every list that's looked up in one: known and
+// unknown sections, those that a step adds, versions, read-only versions and conversions.
+fn handles_all_at_once(count: u32) -> Bool {
+  var reader = Reader { kind: "blob", versions: [] }
+  var sections = List<Section>(), added = List<Section>()
+  for i in u32(1)..=count {
+    sections.push(Section { name: "known {i}", need: :for_reading })
+    sections.push(Section { name: "unknown {i}", need: :ignorable })
+    added.push(Section { name: "added {i}", need: :for_reading })
+    reader.sections.extend(["known {i}", "added {i}"])
+    reader.versions.push(i)
+    reader.read_only_versions.push(count + i)
+    reader.conversions.extend([envelope.lossless(0, i), envelope.lossless(count + i, i)])
+  }
+
+  saved = envelope.wrap("blob", 0, "", sections)
+  opened = reader.read(saved, (_, edit content) => content.sections.extend(added))
+  upgraded = reader.upgrade(saved, (_, edit content) => content.sections.extend(added))
+  opened.content.sections.size == 2 * count
+    and upgraded == envelope.wrap("blob", count, "", sections + added)
+}
+
 // Every version also has a lossy shortcut to the last one.
 fn follows_long_route(last: u32) -> Bool {
   var reader = Reader { kind: "blob", versions: [last] }
@@ -52,4 +74,5 @@ fn main() {
   check("a million sections", () => carries_many_sections(1_000_000))
   check("a million known sections", () => knows_many_sections(1_000_000))
   check("a million conversions", () => follows_long_route(500_000))
+  check("half a million of everything", () => handles_all_at_once(500_000))
 }
