@@ -93,7 +93,7 @@ fn open<E>(
   }
 
   route = reader.route(found.header, purpose)
-  sections = found.header.sections.filter(section => reader.knows(section))
+  sections = reader.known_among(found.header.sections)
   var content = Content { payload: found.payload, sections }
   for step in route.steps {
     convert(step, edit content)

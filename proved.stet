@@ -216,7 +216,7 @@ pub fn upgrade(reader: Reader, saved: [u8]) -> List<u8>
   claim if fails UndeclaredSection(stray) {
     not reader.sections.has(stray.name)
       and last Converter.convert(_, left) returned _
-      and any section in left.sections { section.name == stray.name }
+      and left.sections.any(section => section.name == stray.name)
   }
 
   claim if fails UndeclaredSection(stray) {

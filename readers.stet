@@ -12,7 +12,7 @@ pub data Reader {
   versions: List<Version>,
   // The versions that it can read as they are, but not write.
   read_only_versions: List<Version> = [],
-  // The names of the sections that it knows.
+  // The names of the sections that it knows, which may be as many as an envelope has.
   sections: List<Text> = [],
   conversions: List<Conversion> = [],
 }
@@ -37,7 +37,7 @@ Refusal is Shown {
 }
 
 // Whether the reader has the right kind, and knows every section that guards this purpose. It's
-// written apart from `guards` and `knows`, so that a slip in those can't change it too.
+// written apart from `first_barrier`, so that a slip in that can't change it too.
 pub spec fn Reader.understands(self, header: Header, purpose: Purpose) -> Bool {
   header.kind == @kind and @may_pass_all(header.sections, purpose)
 }
@@ -136,14 +136,26 @@ fn Reader.route(self, header: Header, purpose: Purpose) -> Route fails Refusal {
 
 // Returns the name of the first unknown section that guards this purpose.
 fn Reader.first_barrier(self, sections: [Section], purpose: Purpose) -> Text? {
+  claim (result is none) == @may_pass_all(sections, purpose)
+  claim if result is some(name) {
+    sections.find_where(section => not @may_pass(section, purpose)) is some(at)
+      and sections[at].name == name
+  }
+
+  known = Set.of(@sections)
   for section in sections {
-    if guards(section.need, purpose) and not @knows(section) { return section.name }
+    if guards(section.need, purpose) and not known.has(section.name) { return section.name }
   }
 
   none
 }
 
-fn Reader.knows(self, section: Section) -> Bool { @sections.has(section.name) }
+fn Reader.known_among(self, sections: [Section]) -> List<Section> {
+  claim result == known_of(sections, @sections)
+
+  known = Set.of(@sections)
+  sections.filter(section => known.has(section.name))
+}
 
 fn Reader.usable_versions(self, purpose: Purpose) -> List<Version> {
   match purpose {

@@ -70,8 +70,9 @@ pub fn Draft.wrap(self) -> List<u8> fails UndeclaredSection {
     succeeds and format.decode(result).header.sections == @original.sections
   }
 
+  names = Set.of(@known)
   for section in @content.sections {
-    if not @known.has(section.name) { fail UndeclaredSection { name: section.name } }
+    if not names.has(section.name) { fail UndeclaredSection { name: section.name } }
   }
 
   sections = merged(@original.sections, @content.sections, @known)
@@ -113,13 +114,14 @@ fn merged(original: [Section], own: [Section], known: [Text]) -> List<Section> {
   claim known_of(result, known) == own and unknown_of(result, known) == unknown_of(original, known)
   claim if own == known_of(original, known) { result == original }
 
+  names = Set.of(known)
   var sections = List<Section>(), placed: Size = 0
   for at, section in original {
     invariant placed <= own.size and known_of(sections, known) == own[..placed]
     invariant unknown_of(sections, known) == unknown_of(original[..at], known)
     invariant if own == known_of(original, known) { sections == original[..at] }
 
-    if not known.has(section.name) {
+    if not names.has(section.name) {
       sections.push(section)
     } else if placed < own.size {
       sections.push(own[placed])
