@@ -33,5 +33,4 @@
   then the one whose conversions were declared first.
 - A refusal names the first of these that applies: a wrong kind, the first unknown necessary section,
   no route.
-- If a conversion is needed and the call was given no `convert`, it fails with `NoConverter`.
 - Bytes after an envelope, an unknown layout revision and an unknown need are all refused.

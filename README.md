@@ -112,7 +112,8 @@ The numbers are those of the rules in NOTES.md.
    gets the version at the route's end, which is one that it declared. `read`, `draft` and `upgrade`
    only fail for bad bytes, with the verdict's refusal, with a step's failure, or because a step
    added an unknown section that guards that use. `upgrade` also fails if the last step left any
-   undeclared section. A refusal names the first reason that applies.
+   undeclared section. A refusal names the first reason that applies. A call that needs a `convert`
+   and has none fails with `NoConverter`.
 
 No bytes or reader can make `wrap`, `inspect`, `verdict`, `read`, `draft`, `draft.wrap` or `upgrade`
 panic or run forever.
@@ -133,7 +134,6 @@ panic or run forever.
 - How ties between routes are broken, against a search of every route.
 - Where a reader's sections go among the unknown ones once they've been edited or converted.
   tests/model.tests compares that, and all of `read`, `draft` and `upgrade`, with a plain version.
-- That a call which needs a `convert` and has none fails with `NoConverter`.
 - Which kind of `Invalid` bad bytes give, and the words of each failure.
 - Size and speed: test/large.stet runs a 256 MiB payload, a million sections and a million
   conversions.

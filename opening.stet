@@ -43,6 +43,8 @@ NoConverter is Shown {
 // The default for `convert`, which suits a reader that has no conversions. It has to list its
 // failure, or a caller in another package may not compile.
 pub fn no_converter(step: Conversion, edit _content: Content) fails NoConverter {
+  claim fails NoConverter(missing) and missing.step == step
+
   fail NoConverter { step }
 }
 

@@ -4,7 +4,8 @@
 import ./envelope
 import ./format { Invalid, Section, Version }
 import ./readers {
-  Content, Draft, Opened, Purpose, Reader, Refusal, UndeclaredSection, Verdict, known_of,
+  Content, Draft, NoConverter, Opened, Purpose, Reader, Refusal, UndeclaredSection, Verdict,
+  known_of,
 }
 import ./routes { Conversion }
 
@@ -245,6 +246,27 @@ pub fn upgrade(reader: Reader, saved: [u8]) -> List<u8>
   }
 
   upgraded
+}
+
+// With no converter, a payload that needs a step is never passed off as converted.
+pub fn read_as_is(reader: Reader, saved: [u8]) -> Opened
+    fails Invalid | Refusal | UndeclaredSection | NoConverter {
+  claim if format.decode(saved) returns found
+      and reader.verdict(found.header, :reading) is :upgrade_first(route) {
+    fails NoConverter(missing) and route.steps.first() == missing.step
+  }
+
+  reader.read(saved)
+}
+
+pub fn draft_as_is(reader: Reader, saved: [u8]) -> Draft
+    fails Invalid | Refusal | UndeclaredSection | NoConverter {
+  claim if format.decode(saved) returns found
+      and reader.verdict(found.header, :rewriting) is :upgrade_first(route) {
+    fails NoConverter(missing) and route.steps.first() == missing.step
+  }
+
+  reader.draft(saved)
 }
 
 // What's wrapped comes back whole to a reader that declares its kind, version and sections.

@@ -62,6 +62,14 @@ test "an old version isn't drafted as a new one when there's no converter" {
     and step == lossless(2, 3)
 }
 
+test "a new version isn't opened as an old one when there's no converter" {
+  var reader = note_reader()
+  reader.conversions.push(lossy(4, 3))
+  saved = wrap("note", 4, "hi")
+  expect reader.read(saved) fails envelope.NoConverter { step } and step == lossy(4, 3)
+  expect reader.draft(saved) fails envelope.NoConverter { step } and step == lossy(4, 3)
+}
+
 test "a section that the reader doesn't declare can't be written" {
   saved = wrap("note", 2, "hi", [ignorable("new", "theirs")])
   expect note_reader().upgrade(saved, (_, edit content) => {
