@@ -107,7 +107,8 @@ The numbers are those of the rules in NOTES.md.
    first step gets the payload and all the known sections, and each later one gets what the last one
    left. What's left at the end is what `read` and `draft` return, and what `upgrade` writes.
    `content.section` finds the first section with exactly that name. An envelope is refused if any
-   one byte is changed, if it's cut short, or if it has more after it.
+   one byte is changed, if it's cut short, or if it has more after it. The `Invalid` that's given is
+   true of the bytes, so only those that don't start with the magic are `:not_an_envelope`.
 6. A reader that has the right kind, the necessary sections and any route is never refused, and it
    gets the version at the route's end, which is one that it declared. `read`, `draft` and `upgrade`
    only fail for bad bytes, with the verdict's refusal, with a step's failure, or because a step
@@ -134,6 +135,6 @@ panic or run forever.
 - How ties between routes are broken, against a search of every route.
 - Where a reader's sections go among the unknown ones once they've been edited or converted.
   tests/model.tests compares that, and all of `read`, `draft` and `upgrade`, with a plain version.
-- Which kind of `Invalid` bad bytes give, and the words of each failure.
+- The words of each failure.
 - Size and speed: test/large.stet runs a 256 MiB payload, a million sections and a million
   conversions.

@@ -49,6 +49,7 @@ pub fn inspect(saved: [u8]) -> Header fails Invalid {
   claim terminates
   claim succeeds == (format.decode(saved) succeeds)
   claim if succeeds { result == format.decode(saved).header }
+  claim if fails Invalid(why) { format.decode(saved) fails problem and problem == why }
 
   format.decode(saved).header
 }

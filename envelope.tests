@@ -5,6 +5,12 @@ test "a header can be inspected without a reader" {
   expect inspect("hello") fails :not_an_envelope
 }
 
+test "a damaged envelope isn't taken for something else, whatever its size" {
+  var saved = wrap("note", 3, List.filled(each(1, 5000), u8(0)))
+  saved[saved.size - 5] = 1
+  expect inspect(saved) fails :damaged
+}
+
 test "a verdict shows the steps, and whether they lose anything" {
   reader = Reader { kind: "note", versions: [2], conversions: [lossless(1, 2), lossy(3, 2)] }
   (version, step) = each((1, lossless(1, 2)), (3, lossy(3, 2)))

@@ -93,6 +93,8 @@ pub fn decode(saved: [u8]) -> Decoded fails Invalid {
     }
   }
 
+  claim if fails Invalid(why) { is_first_fault(why, saved) }
+
   var input = cursor.new(checked_body(saved))
   header = read_header(edit input)
   payload = read_sized(edit input)
@@ -136,10 +138,24 @@ spec fn is_sealed(saved: [u8]) -> Bool {
     and big_endian(saved[end..]) == crc.crc32_of(0, saved[..end])
 }
 
+// Whether this is the first thing that's wrong with bytes that were refused. A caller may take
+// `not_an_envelope` for data from before it used envelopes, so damage past the magic is never that.
+spec fn is_first_fault(why: Invalid, saved: [u8]) -> Bool {
+  match why {
+    :not_an_envelope => not saved.starts_with(magic)
+    :unknown_revision(found) =>
+      saved.starts_with(magic) and saved.get(4) == found and found != revision
+    :damaged =>
+      saved.starts_with(magic) and (saved.size < 9 or saved[4] == revision) and not is_sealed(saved)
+    :malformed => is_sealed(saved)
+  }
+}
+
 // Returns what's between the revision and the checksum.
 fn checked_body(saved: [u8]) -> [u8] fails Invalid {
   claim succeeds == is_sealed(saved)
   claim if succeeds { result == saved[5..saved.size - 4] }
+  claim if fails Invalid(why) { is_first_fault(why, saved) }
 
   if not saved.starts_with(magic) { fail :not_an_envelope }
   if saved.size < 9 { fail :damaged }
@@ -167,6 +183,7 @@ fn put_header(edit out: List<u8>, header: Header) {
 
 fn read_header(edit input: cursor.Cursor) -> Header fails Invalid {
   claim if succeeds { old input.rest == header_bytes(result) + input.rest }
+  claim if fails Invalid(why) { why == :malformed }
   claim every header: Header {
     if (old input.rest).starts_with(header_bytes(header)) {
       succeeds and result == header and old input.rest == header_bytes(header) + input.rest
@@ -196,6 +213,7 @@ fn put_sections(edit out: List<u8>, sections: [Section]) {
 
 fn read_sections(edit input: cursor.Cursor) -> List<Section> fails Invalid {
   claim if succeeds { old input.rest == sections_bytes(result) + input.rest }
+  claim if fails Invalid(why) { why == :malformed }
   claim every sections: List<Section> {
     if (old input.rest).starts_with(sections_bytes(sections)) {
       succeeds and result == sections and old input.rest == sections_bytes(sections) + input.rest
@@ -237,6 +255,7 @@ fn put_section(edit out: List<u8>, section: Section) {
 
 fn read_section(edit input: cursor.Cursor) -> Section fails Invalid {
   claim if succeeds { old input.rest == section_bytes(result) + input.rest }
+  claim if fails Invalid(why) { why == :malformed }
   claim every section: Section {
     if (old input.rest).starts_with(section_bytes(section)) {
       succeeds and result == section and old input.rest == section_bytes(section) + input.rest
@@ -276,6 +295,7 @@ fn put_sized(edit out: List<u8>, bytes: [u8]) {
 fn read_sized(edit input: cursor.Cursor) -> [u8] fails Invalid {
   from input
   claim if succeeds { old input.rest == sized_bytes(result) + input.rest }
+  claim if fails Invalid(why) { why == :malformed }
   claim every bytes: List<u8> {
     if (old input.rest).starts_with(sized_bytes(bytes)) {
       succeeds and result == bytes and old input.rest == sized_bytes(bytes) + input.rest
@@ -290,6 +310,7 @@ spec fn text_bytes(text: Str) -> List<u8> { sized_bytes(text.bytes) }
 
 fn read_text(edit input: cursor.Cursor) -> Text fails Invalid {
   claim if succeeds { old input.rest == text_bytes(result) + input.rest }
+  claim if fails Invalid(why) { why == :malformed }
   claim every text: Text {
     if (old input.rest).starts_with(text_bytes(text)) {
       succeeds and result == text and old input.rest == text_bytes(text) + input.rest
@@ -301,6 +322,7 @@ fn read_text(edit input: cursor.Cursor) -> Text fails Invalid {
 
 fn read_size(edit input: cursor.Cursor) -> Size fails Invalid {
   claim if succeeds { old input.rest == big_endian_bytes(result, 8) + input.rest }
+  claim if fails Invalid(why) { why == :malformed }
   claim every size: Size {
     if (old input.rest).starts_with(big_endian_bytes(size, 8)) {
       succeeds and result == size and old input.rest == big_endian_bytes(size, 8) + input.rest
