@@ -4,8 +4,16 @@
 - **Is a conversion a write?** The spec doesn't say. Here, converting in memory in order to read is
   a read, and wrapping the result again is a write. So an unknown section that's necessary for
   writing stops an upgrade, but doesn't stop an old version from being read through conversions.
+  The alternative is to refuse that read.
 - **May a lossy route be taken without asking?** Here, yes, if there's no lossless one: declaring a
-  lossy conversion is the reader's consent. The verdict shows the route beforehand.
+  lossy conversion is the reader's consent. The verdict shows the route beforehand, but `upgrade`
+  returns only bytes. So an older program that declares `lossy(3, 2)` and saves what `upgrade`
+  returns destroys the newer data with no sign. The alternative is for `draft` and `upgrade` to refuse
+  a lossy route unless the call allows it.
+- **Can a program know a section for reading only?** Here, no: listing a section lifts both of its
+  guards. A program that lists `signature` just to check it may also rewrite the payload, and leave
+  the signature stale. It needs a second `Reader` for rewriting. The alternative is a
+  `read_only_sections` list, like `read_only_versions`.
 
 ## Rules that must always hold
 1. My data is never opened by a program that doesn't know a section necessary for reading it, and
@@ -33,4 +41,5 @@
   then the one whose conversions were declared first.
 - A refusal names the first of these that applies: a wrong kind, the first unknown necessary section,
   no route.
+- Bytes whose first four are damaged or missing, as in an empty file, are `:not_an_envelope`.
 - Bytes after an envelope, an unknown layout revision and an unknown need are all refused.

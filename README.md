@@ -86,7 +86,9 @@ Numbers are unsigned and big-endian. A *sized* field is an 8-byte count, and the
 | Checksum | 4, the CRC-32 (as in zlib) of all that's before it |
 
 The checksum catches accidents, and not forgery. An envelope is handled whole, in memory, and an
-upgrade holds the payload three times: the original, the converted copy and the result.
+upgrade holds the payload three times: the original, the converted copy and the result. It holds a
+section's bytes up to five times, so put bulk in the payload. The sections are checked again after
+each step of a route.
 
 ## What's proved
 
@@ -136,5 +138,7 @@ panic or run forever.
 - Where a reader's sections go among the unknown ones once they've been edited or converted.
   tests/model.tests compares that, and all of `read`, `draft` and `upgrade`, with a plain version.
 - The words of each failure.
-- Size and speed: test/large.stet runs a 256 MiB payload, a million sections and a million
-  conversions.
+- Size and speed: test/large.stet runs a 256 MiB payload, a million sections, known or not, and a
+  million conversions.
+- That another project can add the package, make each call and run the example above, in
+  test/importing.sh.
