@@ -1,19 +1,7 @@
 # Notes
 
 ## Open questions
-- **Is a conversion a write?** The spec doesn't say. Here, converting in memory in order to read is
-  a read, and wrapping the result again is a write. So an unknown section that's necessary for
-  writing stops an upgrade, but doesn't stop an old version from being read through conversions.
-  The alternative is to refuse that read.
-- **May a lossy route be taken without asking?** Here, yes, if there's no lossless one: declaring a
-  lossy conversion is the reader's consent. The verdict shows the route beforehand, but `upgrade`
-  returns only bytes. So an older program that declares `lossy(3, 2)` and saves what `upgrade`
-  returns destroys the newer data with no sign. The alternative is for `draft` and `upgrade` to refuse
-  a lossy route unless the call allows it.
-- **Can a program know a section for reading only?** Here, no: listing a section lifts both of its
-  guards. A program that lists `signature` just to check it may also rewrite the payload, and leave
-  the signature stale. It needs a second `Reader` for rewriting. The alternative is a
-  `read_only_sections` list, like `read_only_versions`.
+None.
 
 ## Rules that must always hold
 1. My data is never opened by a program that doesn't know a section necessary for reading it, and
@@ -23,9 +11,24 @@
 4. A failed conversion leaves my original intact, and gives back nothing half converted.
 5. What I wrap is what comes back, and damaged bytes are refused.
 6. A program that can handle my data, directly or by its conversions, is never refused, and only
-   ever gets a version that it declared.
+   ever gets a version that it declared. But one that can rewrite my data only with loss has to say
+   so.
+7. I never get a draft or upgraded bytes that went through a lossy step unless that call allowed
+   loss.
+8. A program never adds, changes or removes a section that it knows only for reading, and never
+   rewrites a payload that such a section guards.
 
 ## Other rules
+- Converting in memory in order to read is a read, and wrapping the result again is a write. So an
+  unknown section that's necessary for writing stops an upgrade, but doesn't stop an old version from
+  being read through conversions.
+- A lossy route is offered by a verdict, and taken by `read`, with no consent. Allowing loss never
+  changes which route is chosen.
+- Loss that isn't allowed is reported after bad bytes and the verdict's refusal, and before any step
+  is run, so before `NoConverter`. The failure holds the route's first lossy step.
+- For reading, a section that's known for reading only is like any known one, and a step may add
+  one. For rewriting and upgrading, it's exactly as if it weren't listed. A name that's in both of a
+  reader's lists is fully known.
 - Kinds and section names are compared byte for byte, and may be any text. A version is any u32.
 - Several sections may share a name. Each is judged by its own need, and `content.section` returns
   the first.
