@@ -20,8 +20,8 @@ None.
 
 ## Other rules
 - Converting in memory in order to read is a read, and wrapping the result again is a write. So an
-  unknown section that's necessary for writing stops an upgrade, but doesn't stop an old version from
-  being read through conversions.
+  unknown section that's necessary for writing stops an upgrade, but doesn't stop an old version
+  from being read through conversions.
 - A lossy route is offered by a verdict, and taken by `read`, with no consent. Allowing loss never
   changes which route is chosen.
 - Loss that isn't allowed is reported after bad bytes and the verdict's refusal, and before any step

@@ -39,8 +39,8 @@ fn main() {
 ```
 
 This prints `tea`, `milk` and `version 2, with color`. demo/main.stet is a longer program, which
-meets verdicts, refusals and a lossy conversion. If you keep envelopes in files, replace them with
-`io.save`, so that a crash can't leave half of one.
+meets verdicts, refusals and a lossy save that's stopped and then allowed. If you keep envelopes in
+files, replace them with `io.save`, so that a crash can't leave half of one.
 
 ## The calls
 
@@ -50,8 +50,8 @@ meets verdicts, refusals and a lossy conversion. If you keep envelopes in files,
 | `inspect(saved)` | Checks an envelope, and returns its header but not its payload. |
 | `reader.verdict(header, purpose)` | Returns `:allowed`, `:upgrade_first(route)` or `:refused(why)`, for `:reading` or `:rewriting`. |
 | `reader.read(saved, convert)` | Returns the content, its version and the route that was taken. |
-| `reader.draft(saved, convert)` | The same for rewriting. Change `draft.content`, and call `draft.wrap()`. |
-| `reader.upgrade(saved, convert)` | Returns the envelope in a version that the reader can write. |
+| `reader.draft(saved, convert, allow_loss: false)` | The same for rewriting. Change `draft.content`, and call `draft.wrap()`. |
+| `reader.upgrade(saved, convert, allow_loss: false)` | Returns the envelope in a version that the reader can write. |
 
 `read` and `draft` don't need a `convert` if the reader has no conversions. A call fails with
 `Invalid` for bad bytes, a `Refusal` where the verdict is one, or whatever your `convert` failed with.
@@ -68,8 +68,10 @@ A `Reader` lists the `versions` that it reads and writes, any `read_only_version
 | `:for_writing` | allowed | refused |
 | `:for_reading` | refused | refused |
 
-The route with the fewest lossy steps is chosen, and then the shortest. A lossy route is taken if
-there's no other, so look at the verdict's `route.is_lossy()` if you want to ask your user first.
+The route with the fewest lossy steps is chosen, and then the shortest. `read` takes a lossy route if
+there's no other. But `draft` and `upgrade` then fail with `LossNotAllowed`, which holds the first
+lossy `step`, before they run any. Ask your user about that file, and if they agree, call again with
+`allow_loss: true`. To ask beforehand, look at the verdict's `route.is_lossy()`.
 
 ## The layout
 

@@ -27,6 +27,7 @@ pub type Content = readers.Content
 pub type Opened = readers.Opened
 pub type NoConverter = readers.NoConverter
 pub type Draft = readers.Draft
+pub type LossNotAllowed = readers.LossNotAllowed
 pub type UndeclaredSection = readers.UndeclaredSection
 
 // Returns the bytes to save for a new payload. To change a saved one, use `Reader.draft`, which
@@ -61,7 +62,8 @@ pub fn lossless(from: Version, to: Version) -> Conversion {
   Conversion { from, to, is_lossy: false }
 }
 
-// Declares a conversion that may lose something. It's only used where no lossless route exists.
+// Declares a conversion that may lose something. It's only used where no lossless route exists, and
+// for rewriting, only by a call that allows loss.
 pub fn lossy(from: Version, to: Version) -> Conversion {
   claim result.from == from and result.to == to and result.is_lossy
 

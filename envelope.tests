@@ -31,4 +31,6 @@ test "each failure says what went wrong" {
   expect "{UndeclaredSection { name: "new" }}" == "the reader doesn't declare the section new"
   expect "{NoConverter { step: lossless(1, 2) }}"
     == "no function was given to convert version 1 to version 2"
+  expect "{LossNotAllowed { step: lossy(3, 2) }}"
+    == "converting version 3 to version 2 may lose data, and the call doesn't allow that"
 }

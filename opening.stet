@@ -74,19 +74,21 @@ pub fn Reader.read<E>(
       and result.content.sections == known_of(found.header.sections, @sections)
   }
 
-  open(self, format.decode(saved), :reading, convert)
+  found = format.decode(saved)
+  open(self, found, :reading, @route(found.header, :reading), convert)
 }
 
+// Runs the route that the reader was given for this envelope and purpose.
 fn open<E>(
   reader: Reader,
   found: format.Decoded,
   purpose: Purpose,
+  take route: Route,
   convert: fn(Conversion, edit Content) fails E,
-) -> Opened fails Refusal | UndeclaredSection | E {
+) -> Opened fails UndeclaredSection | E {
+  proved require reader.can_open_by(route.steps, found.header, purpose)
   claim if succeeds {
-    reader.can_open_by(result.route.steps, found.header, purpose)
-      and result.route == reader.route(found.header, purpose)
-      and result.version == routes.end_of(result.route.steps, found.header.version)
+    result.route == route and result.version == routes.end_of(route.steps, found.header.version)
   }
 
   claim if succeeds and result.route.steps.is_empty() {
@@ -94,7 +96,6 @@ fn open<E>(
       and result.content.sections == known_of(found.header.sections, reader.sections)
   }
 
-  route = reader.route(found.header, purpose)
   sections = reader.known_among(found.header.sections)
   var content = Content { payload: found.payload, sections }
   for step in route.steps {

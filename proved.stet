@@ -4,8 +4,8 @@
 import ./envelope
 import ./format { Invalid, Section, Version }
 import ./readers {
-  Content, Draft, NoConverter, Opened, Purpose, Reader, Refusal, UndeclaredSection, Verdict,
-  known_of,
+  Content, Draft, LossNotAllowed, NoConverter, Opened, Purpose, Reader, Refusal, UndeclaredSection,
+  Verdict, known_of,
 }
 import ./routes { Conversion }
 
@@ -53,6 +53,11 @@ spec fn was_barred_by(name: Str, reader: Reader, purpose: Purpose) -> Bool {
   last Converter.convert(_, left) returned _ and any section in left.sections {
     section.name == name and not reader.may_pass(section, purpose)
   }
+}
+
+// Whether the verdict's route has a lossy step, and the call doesn't allow one.
+spec fn lacks_consent(verdict: Verdict, allow_loss: Bool) -> Bool {
+  not allow_loss and verdict is :upgrade_first(route) and routes.loss_count(route.steps) > 0
 }
 
 pub fn read(reader: Reader, saved: [u8]) -> Opened
@@ -119,8 +124,8 @@ pub fn read(reader: Reader, saved: [u8]) -> Opened
   reader.read(saved, (step, edit content) => Converter.convert(step, edit content))
 }
 
-pub fn draft(reader: Reader, saved: [u8]) -> Draft
-    fails Invalid | Refusal | StepFailed | UndeclaredSection {
+pub fn draft(reader: Reader, saved: [u8], allow_loss: Bool) -> Draft
+    fails Invalid | Refusal | LossNotAllowed | StepFailed | UndeclaredSection {
   claim never panics
   claim terminates
 
@@ -146,7 +151,8 @@ pub fn draft(reader: Reader, saved: [u8]) -> Draft
   }
 
   claim if format.decode(saved) returns found
-      and reader.verdict(found.header, :rewriting) is not :refused(_) {
+      and reader.verdict(found.header, :rewriting) is not :refused(_)
+      and not lacks_consent(reader.verdict(found.header, :rewriting), allow_loss) {
     succeeds or Converter.convert failed _ or fails UndeclaredSection(_)
   }
 
@@ -166,11 +172,11 @@ pub fn draft(reader: Reader, saved: [u8]) -> Draft
   claim if fails StepFailed(why) { Converter.convert failed why }
   claim if fails UndeclaredSection(stray) { was_barred_by(stray.name, reader, :rewriting) }
 
-  reader.draft(saved, (step, edit content) => Converter.convert(step, edit content))
+  reader.draft(saved, (step, edit content) => Converter.convert(step, edit content), allow_loss)
 }
 
-pub fn upgrade(reader: Reader, saved: [u8]) -> List<u8>
-    fails Invalid | Refusal | StepFailed | UndeclaredSection {
+pub fn upgrade(reader: Reader, saved: [u8], allow_loss: Bool) -> List<u8>
+    fails Invalid | Refusal | LossNotAllowed | StepFailed | UndeclaredSection {
   claim never panics
   claim terminates
 
@@ -226,7 +232,8 @@ pub fn upgrade(reader: Reader, saved: [u8]) -> List<u8>
         and is_carried_out(reader.verdict(found.header, :rewriting)))
   }
 
-  upgraded = reader.upgrade(saved, (step, edit content) => Converter.convert(step, edit content))
+  upgraded =
+    reader.upgrade(saved, (step, edit content) => Converter.convert(step, edit content), allow_loss)
   prove format.decode(saved) succeeds
   prove format.decode(upgraded) succeeds
   spec found = format.decode(saved)
@@ -259,14 +266,15 @@ pub fn read_as_is(reader: Reader, saved: [u8]) -> Opened
   reader.read(saved)
 }
 
-pub fn draft_as_is(reader: Reader, saved: [u8]) -> Draft
-    fails Invalid | Refusal | UndeclaredSection | NoConverter {
+pub fn draft_as_is(reader: Reader, saved: [u8], allow_loss: Bool) -> Draft
+    fails Invalid | Refusal | LossNotAllowed | UndeclaredSection | NoConverter {
   claim if format.decode(saved) returns found
-      and reader.verdict(found.header, :rewriting) is :upgrade_first(route) {
+      and reader.verdict(found.header, :rewriting) is :upgrade_first(route)
+      and (allow_loss or not route.is_lossy()) {
     fails NoConverter(missing) and route.steps.first() == missing.step
   }
 
-  reader.draft(saved)
+  reader.draft(saved, allow_loss: allow_loss)
 }
 
 // What's wrapped comes back whole to a reader that declares its kind, version and sections.

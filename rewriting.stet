@@ -16,13 +16,26 @@ pub type Draft {
     @known.has(section.name) or section.need == :ignorable
   }
 
+// The only routes to a version that the reader can write may lose data, and the call didn't allow
+// that. This is the first lossy step of the one that was chosen.
+pub data LossNotAllowed { step: Conversion }
+
+LossNotAllowed is Shown {
+  fn text(self) -> Text {
+    "converting version {@step.from} to version {@step.to} may lose data, "
+      + "and the call doesn't allow that"
+  }
+}
+
 // Opens an envelope for rewriting. It calls `convert` as `read` does, until it has a version that
-// the reader can write.
+// the reader can write. If that takes a lossy step, it fails before running any, unless
+// `allow_loss` is true.
 pub fn Reader.draft<E>(
   self,
   saved: [u8],
   convert: fn(Conversion, edit Content) fails E = no_converter,
-) -> Draft fails Invalid | Refusal | UndeclaredSection | E {
+  allow_loss: Bool = false,
+) -> Draft fails Invalid | Refusal | LossNotAllowed | UndeclaredSection | E {
   claim if succeeds {
     format.decode(saved) returns found
       and @can_open_by(result.route.steps, found.header, :rewriting)
@@ -43,7 +56,12 @@ pub fn Reader.draft<E>(
   }
 
   found = format.decode(saved)
-  Opened { version, content, route } = take open(self, found, :rewriting, convert)
+  chosen = @route(found.header, :rewriting)
+  if not allow_loss and chosen.steps.first_where(step => step.is_lossy) is some(step) {
+    fail LossNotAllowed { step }
+  }
+
+  Opened { version, content, route } = take open(self, found, :rewriting, chosen, convert)
   Draft { content, version, route, original: found.header, known: @sections }
 }
 
@@ -80,12 +98,13 @@ pub fn Draft.wrap(self) -> List<u8> fails UndeclaredSection {
 }
 
 // Returns the envelope in a version that the reader can write. If it's in one already, that's the
-// same bytes.
+// same bytes. As with `draft`, a lossy route needs `allow_loss`.
 pub fn Reader.upgrade<E>(
   self,
   saved: [u8],
   convert: fn(Conversion, edit Content) fails E,
-) -> List<u8> fails Invalid | Refusal | UndeclaredSection | E {
+  allow_loss: Bool = false,
+) -> List<u8> fails Invalid | Refusal | LossNotAllowed | UndeclaredSection | E {
   claim if succeeds {
     format.decode(saved) returns before
       and format.decode(result) returns after
@@ -104,7 +123,7 @@ pub fn Reader.upgrade<E>(
     succeeds and result == saved
   }
 
-  @draft(saved, convert).wrap()
+  @draft(saved, convert, allow_loss).wrap()
 }
 
 // Puts the reader's `own` sections in the places where its known ones were, and any more at the

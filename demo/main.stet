@@ -1,9 +1,10 @@
 // A shopping list program meets lists that were saved by its older and newer releases.
 //
 // Version 1 of a list has commas between its items, and version 2 has " | ". Version 3 puts a
-// quantity after each item, which this release can only throw away.
+// quantity after each item, which this release can only throw away. So it asks before saving over
+// such a list.
 
-import envelope { Content, Conversion, Reader, Section }
+import envelope { Content, Conversion, LossNotAllowed, Reader, Section }
 
 data BadList {}
 
@@ -30,7 +31,13 @@ fn convert(step: Conversion, edit content: Content) {
 
 // Returns the bytes to save in place of `saved`.
 fn add_item(saved: [u8], item: Str) -> List<u8> {
-  var draft = list_reader.draft(saved, convert)
+  var draft = list_reader.draft(saved, convert) catch LossNotAllowed(loss) {
+    // A real program would ask its user here. Ours always says yes.
+    Console.print("  stopped: {loss}")
+    Console.print("  the user allows it")
+    list_reader.draft(saved, convert, allow_loss: true)
+  }
+
   draft.content.payload.extend(" | {item}")
   draft.wrap()
 }

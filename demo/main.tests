@@ -1,11 +1,14 @@
 import system { FakeLog, FakeStdout }
 
-test "two lists are brought up to date, and three are left alone" {
+fn printed_lines() -> List<Text> {
   var stdout = FakeStdout.new()
   code = with Console = edit stdout, Log = FakeLog.new() { main() }
-  printed = stdout.out.utf8_lossy()
   expect code == 0
-  expect printed.lines().filter(line => line.starts_with("  now") or line.starts_with("  left"))
+  stdout.out.utf8_lossy().lines().map(line => copy line)
+}
+
+test "two lists are brought up to date, and three are left alone" {
+  expect printed_lines().filter(line => line.starts_with("  now") or line.starts_with("  left"))
     == [
       "  now holds tea | milk | jam, with the sections []",
       `  now holds tea | milk | jam, with the sections ["color"]`,
@@ -13,4 +16,15 @@ test "two lists are brought up to date, and three are left alone" {
       "  left as it was: the envelope needs the unknown section cipher",
       "  left as it was: the list can't be converted",
     ]
+}
+
+test "a lossy save is stopped, and then allowed" {
+  lines = printed_lines()
+  expect lines.find("A newer list, in color") is some(at)
+    and lines[at + 3..at + 6] == [
+      "  stopped: converting version 3 to version 2 may lose data, and the call doesn't allow that",
+      "  the user allows it",
+      `  now holds tea | milk | jam, with the sections ["color"]`,
+    ]
+  expect lines.count(line => line.starts_with("  stopped")) == 1
 }

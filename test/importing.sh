@@ -42,7 +42,9 @@ expect_call 'notes.read(saved).version' 1
 expect_call 'notes.read(saved, convert).version' 1
 expect_call 'notes.draft(saved).wrap().size' 44
 expect_call 'notes.draft(saved, convert).wrap().size' 44
+expect_call 'notes.draft(saved, allow_loss: true).wrap().size' 44
 expect_call 'notes.upgrade(saved, convert).size' 44
+expect_call 'notes.upgrade(saved, convert, allow_loss: true).size' 44
 
 # Callers copy the example in README.md.
 sed -n '/^```stet$/,/^```$/p' "$package/README.md" | grep -v '^```' >src/main.stet

@@ -1,7 +1,9 @@
 // Compares `read`, `draft` and `upgrade` with a plain version that acts on the verdict, for
 // readers, envelopes and converters that are drawn at random.
 
-import envelope { Content, Conversion, Need, Purpose, Reader, Refusal, Section, UndeclaredSection }
+import envelope {
+  Content, Conversion, LossNotAllowed, Need, Purpose, Reader, Refusal, Section, UndeclaredSection,
+}
 import random
 import ./helpers { Broken }
 
@@ -19,6 +21,7 @@ data Case {
   sections: List<Section>,
   payload: List<u8>,
   turns: List<Turn>,
+  allow_loss: Bool,
 }
 
 data Call { step: Conversion, given: Content }
@@ -27,6 +30,7 @@ type Outcome =
   | opened(u32, List<Conversion>, Content)
   | written(List<u8>)
   | refused(Refusal)
+  | loss_not_allowed(Conversion)
   | broken(Conversion)
   | undeclared(Text)
 
@@ -70,6 +74,7 @@ fn some_case(edit rng: random.Rng) -> Case {
     sections: some_sections(edit rng, names),
     payload: some_bytes(edit rng),
     turns,
+    allow_loss: rng.below(2) == 0,
   }
 }
 
@@ -89,6 +94,12 @@ fn Case.model_open(self, purpose: Purpose) -> (Outcome, List<Call>) {
     :allowed => []
     :upgrade_first(route) => route.steps
     :refused(why) => return (:refused(why), [])
+  }
+
+  for step in steps {
+    if step.is_lossy and purpose == :rewriting and not @allow_loss {
+      return (:loss_not_allowed(step), [])
+    }
   }
 
   known = @sections.filter(section => @reader.sections.has(section.name))
@@ -144,15 +155,25 @@ fn Case.run(self, job: Job) -> (Outcome, List<Call>) {
         :opened(got.version, got.route.steps, got.content)
       }
       :draft => {
-        got = @reader.draft(@saved(), (step, edit it) => @convert(step, edit it, edit calls))
+        got = @reader.draft(
+          @saved(),
+          (step, edit it) => @convert(step, edit it, edit calls),
+          @allow_loss,
+        )
         :opened(got.version, got.route.steps, got.content)
       }
-      :upgrade =>
-        :written(@reader.upgrade(@saved(), (step, edit it) => @convert(step, edit it, edit calls)))
+      :upgrade => :written(
+        @reader.upgrade(
+          @saved(),
+          (step, edit it) => @convert(step, edit it, edit calls),
+          @allow_loss,
+        )
+      )
     }
   } catch problem {
     match problem {
       Refusal(why) => :refused(why)
+      LossNotAllowed(loss) => :loss_not_allowed(loss.step)
       Broken(broken) => :broken(broken.at)
       UndeclaredSection(stray) => :undeclared(stray.name)
       envelope.Invalid(why) => panic("a sound envelope was refused: {why}")
@@ -176,6 +197,7 @@ test "the drawn cases end in every way, and take long and lossy routes" {
   expect runs.any(run => run.0 is :refused(:wrong_kind(_)))
   expect runs.any(run => run.0 is :refused(:unknown_section(_)))
   expect runs.any(run => run.0 is :refused(:no_route(_)))
+  expect runs.any(run => run.0 is :loss_not_allowed(_))
   expect runs.any(run => run.0 is :undeclared(_))
   expect runs.any(run => run.0 is :broken(_) and run.1.size > 1)
   expect runs.any(run => run.0 is :written(_) and run.1.is_empty())

@@ -13,18 +13,18 @@ test "an upgrade takes the long way rather than lose something" {
   expect reader.upgrade(wrap("note", 0, "hi"), mark_step) == wrap("note", 3, "hi 0>1 1>2 2>3")
 }
 
-test "a lossy route is taken if it's the only one, and the draft says so" {
+test "an allowed lossy route is taken if it's the only one, and the draft says so" {
   var reader = note_reader()
   reader.conversions.push(lossy(4, 3))
-  draft = reader.draft(wrap("note", 4, "hi"), mark_step)
+  draft = reader.draft(wrap("note", 4, "hi"), mark_step, allow_loss: true)
   expect draft.route.is_lossy() and draft.wrap() == wrap("note", 3, "hi 4>3")
 }
 
-test "an upgrade takes a lossy route if it's the only one, and loses no section on the way" {
+test "an upgrade that's allowed a lossy route loses no section on the way" {
   var reader = note_reader()
   reader.conversions.push(lossy(4, 3))
   sections = [Section { name: "title", need: each(Need.all), bytes: "T" }, ignorable("new")]
-  expect reader.upgrade(wrap("note", 4, "hi", sections), mark_step)
+  expect reader.upgrade(wrap("note", 4, "hi", sections), mark_step, allow_loss: true)
     == wrap("note", 3, "hi 4>3", sections)
 }
 
@@ -67,7 +67,8 @@ test "a new version isn't opened as an old one when there's no converter" {
   reader.conversions.push(lossy(4, 3))
   saved = wrap("note", 4, "hi")
   expect reader.read(saved) fails envelope.NoConverter { step } and step == lossy(4, 3)
-  expect reader.draft(saved) fails envelope.NoConverter { step } and step == lossy(4, 3)
+  expect reader.draft(saved, allow_loss: true) fails envelope.NoConverter { step }
+    and step == lossy(4, 3)
 }
 
 test "a section that the reader doesn't declare can't be written" {
