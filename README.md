@@ -55,12 +55,16 @@ files, replace them with `io.save`, so that a crash can't leave half of one.
 
 `read` and `draft` don't need a `convert` if the reader has no conversions. A call fails with
 `Invalid` for bad bytes, a `Refusal` where the verdict is one, or whatever your `convert` failed with.
-Declare any section that you add, in a conversion or an edit. Otherwise writing it fails with
-`UndeclaredSection`, and so does a call as soon as a step adds one that guards that call's use.
+Any section that you add, in a conversion or an edit, has to be in the reader's `sections`. Otherwise
+writing it fails with `UndeclaredSection`, and so does a call as soon as a step adds an unknown one
+that guards that call's use.
 
 A `Reader` lists the `versions` that it reads and writes, any `read_only_versions`, the names of the
-`sections` that it knows, and its `conversions`, each `lossless(from, to)` or `lossy(from, to)`.
-`content` starts with the payload and just those known sections. The others go by their `need`:
+`sections` that it knows, any `read_only_sections`, and its `conversions`, each `lossless(from, to)`
+or `lossy(from, to)`. A read-only section, such as a signature that you can check but can't make, is
+known for reading, and unknown for rewriting or upgrading. A name that's in both lists is fully known.
+`content` starts with the payload and just the sections that are known for that use. The others go by
+their `need`:
 
 | An unknown section that's | Reading | Rewriting or upgrading |
 |-|-|-|

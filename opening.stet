@@ -2,8 +2,8 @@
 
 part of readers
 
-// A payload, and the sections that its reader knows. Conversions and edits work on this, so they
-// have no way to touch the other sections.
+// A payload, and the sections that its reader knows for the purpose that it was opened for.
+// Conversions and edits work on this, so they have no way to touch the other sections.
 pub data Content { payload: List<u8>, sections: List<Section> = [] }
 
 // Returns the bytes of the first section that has this name.
@@ -22,9 +22,9 @@ pub fn Content.section(self, name: Str) -> [u8]? {
 // What a reader gets: content of a version that it understands, and the route that led there.
 pub data Opened { version: Version, content: Content, route: Route }
 
-// A conversion or an edit added a section that its reader doesn't declare. If it's necessary, the
-// reader can't use the payload. Even if it isn't, writing it could shadow another program's
-// section.
+// A conversion or an edit added a section that its reader doesn't declare for that purpose. If it's
+// necessary, the reader can't use the payload. Even if it isn't, writing it could shadow another
+// program's section.
 pub data UndeclaredSection { name: Text }
 
 UndeclaredSection is Shown {
@@ -71,7 +71,7 @@ pub fn Reader.read<E>(
     succeeds
       and result.version == found.header.version
       and result.content.payload == found.payload
-      and result.content.sections == known_of(found.header.sections, @sections)
+      and result.content.sections == known_of(found.header.sections, @declared_sections(:reading))
   }
 
   found = format.decode(saved)
@@ -93,10 +93,11 @@ fn open<E>(
 
   claim if succeeds and result.route.steps.is_empty() {
     result.content.payload == found.payload
-      and result.content.sections == known_of(found.header.sections, reader.sections)
+      and result.content.sections
+        == known_of(found.header.sections, reader.declared_sections(purpose))
   }
 
-  sections = reader.known_among(found.header.sections)
+  sections = reader.known_among(found.header.sections, purpose)
   var content = Content { payload: found.payload, sections }
   for step in route.steps {
     convert(step, edit content)

@@ -18,19 +18,21 @@ pub port Converter {
 }
 
 // Whether this is what the last conversion left, or else, if none has run, the envelope's payload
-// and all the sections that the reader knows.
+// and all the sections that the reader knows for this purpose.
 spec fn is_latest(
   payload: [u8],
   sections: [Section],
   reader: Reader,
   found: format.Decoded,
+  purpose: Purpose,
 ) -> Bool {
   if Converter.convert called {
     last Converter.convert(_, left) returned _
       and left.payload == payload
       and left.sections == sections
   } else {
-    payload == found.payload and sections == known_of(found.header.sections, reader.sections)
+    payload == found.payload
+      and sections == known_of(found.header.sections, reader.declared_sections(purpose))
   }
 }
 
@@ -87,12 +89,13 @@ pub fn read(reader: Reader, saved: [u8]) -> Opened
 
   // The content passes untouched from the envelope, through each step, to the caller.
   claim before Converter.convert(_, given) {
-    format.decode(saved) returns found and is_latest(given.payload, given.sections, reader, found)
+    format.decode(saved) returns found
+      and is_latest(given.payload, given.sections, reader, found, :reading)
   }
 
   claim if succeeds {
     format.decode(saved) returns found
-      and is_latest(result.content.payload, result.content.sections, reader, found)
+      and is_latest(result.content.payload, result.content.sections, reader, found, :reading)
   }
 
   // It keeps to the verdict: unless that's a refusal, only a conversion can make it fail.
@@ -142,12 +145,13 @@ pub fn draft(reader: Reader, saved: [u8], allow_loss: Bool) -> Draft
   }
 
   claim before Converter.convert(_, given) {
-    format.decode(saved) returns found and is_latest(given.payload, given.sections, reader, found)
+    format.decode(saved) returns found
+      and is_latest(given.payload, given.sections, reader, found, :rewriting)
   }
 
   claim if succeeds {
     format.decode(saved) returns found
-      and is_latest(result.content.payload, result.content.sections, reader, found)
+      and is_latest(result.content.payload, result.content.sections, reader, found, :rewriting)
   }
 
   claim if format.decode(saved) returns found
@@ -188,7 +192,8 @@ pub fn upgrade(reader: Reader, saved: [u8], allow_loss: Bool) -> List<u8>
   claim before Converter.convert(_, _) { Converter.convert never failed }
   claim if succeeds { Converter.convert never failed }
   claim before Converter.convert(_, given) {
-    format.decode(saved) returns found and is_latest(given.payload, given.sections, reader, found)
+    format.decode(saved) returns found
+      and is_latest(given.payload, given.sections, reader, found, :rewriting)
   }
 
   // What's written is what the last step left.
@@ -200,6 +205,7 @@ pub fn upgrade(reader: Reader, saved: [u8], allow_loss: Bool) -> List<u8>
         known_of(written.header.sections, reader.sections),
         reader,
         found,
+        :rewriting,
       )
   }
 
@@ -285,7 +291,7 @@ pub fn wrap_and_read(
   sections: [Section],
 ) -> Opened {
   proved require reader.declared(:reading).has(version)
-  proved require every section in sections { reader.sections.has(section.name) }
+  proved require every section in sections { reader.declared_sections(:reading).has(section.name) }
   claim succeeds
     and result.version == version
     and result.content.payload == payload

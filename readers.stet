@@ -14,6 +14,9 @@ pub data Reader {
   read_only_versions: List<Version> = [],
   // The names of the sections that it knows, which may be as many as an envelope has.
   sections: List<Text> = [],
+  // The names of the sections that it can read, but not write. For rewriting, these are unknown,
+  // unless they're in `sections` too.
+  read_only_sections: List<Text> = [],
   conversions: List<Conversion> = [],
 }
 
@@ -47,7 +50,7 @@ pub spec fn Reader.may_pass_all(self, sections: [Section], purpose: Purpose) -> 
 }
 
 pub spec fn Reader.may_pass(self, section: Section, purpose: Purpose) -> Bool {
-  @sections.has(section.name)
+  @declared_sections(purpose).has(section.name)
     or section.need == :ignorable
     or (section.need == :for_writing and purpose == :reading)
 }
@@ -55,6 +58,11 @@ pub spec fn Reader.may_pass(self, section: Section, purpose: Purpose) -> Bool {
 // The versions that the reader declared for this purpose.
 pub spec fn Reader.declared(self, purpose: Purpose) -> [Version] {
   if purpose == :reading { @versions + @read_only_versions } else { @versions }
+}
+
+// The names of the sections that the reader declared for this purpose.
+pub spec fn Reader.declared_sections(self, purpose: Purpose) -> [Text] {
+  if purpose == :reading { @sections + @read_only_sections } else { @sections }
 }
 
 // Whether the reader could use the payload after taking these steps.
@@ -142,7 +150,7 @@ fn Reader.first_barrier(self, sections: [Section], purpose: Purpose) -> Text? {
       and sections[at].name == name
   }
 
-  known = Set.of(@sections)
+  known = @known_names(purpose)
   for section in sections {
     if guards(section.need, purpose) and not known.has(section.name) { return section.name }
   }
@@ -150,11 +158,19 @@ fn Reader.first_barrier(self, sections: [Section], purpose: Purpose) -> Text? {
   none
 }
 
-fn Reader.known_among(self, sections: [Section]) -> List<Section> {
-  claim result == known_of(sections, @sections)
+fn Reader.known_among(self, sections: [Section], purpose: Purpose) -> List<Section> {
+  claim result == known_of(sections, @declared_sections(purpose))
 
-  known = Set.of(@sections)
+  known = @known_names(purpose)
   sections.filter(section => known.has(section.name))
+}
+
+fn Reader.known_names(self, purpose: Purpose) -> Set<Text> {
+  claim every name: Text { result.has(name) == @declared_sections(purpose).has(name) }
+
+  var names = Set.of(@sections)
+  if purpose == :reading { names.extend(@read_only_sections) }
+  names
 }
 
 fn Reader.usable_versions(self, purpose: Purpose) -> List<Version> {

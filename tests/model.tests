@@ -55,6 +55,7 @@ fn some_case(edit rng: random.Rng) -> Case {
     versions: List.filled_by(1 + rng.below(2), _ => some_version(edit rng)),
     read_only_versions: List.filled_by(rng.below(2), _ => some_version(edit rng)),
     sections: names.filter(_ => rng.below(4) > 0),
+    read_only_sections: names.filter(_ => rng.below(2) == 0),
     conversions: List.filled_by(rng.below(10), _ => {
       from = some_version(edit rng)
       Conversion { from, to: some_version(edit rng), is_lossy: rng.below(2) == 0 }
@@ -87,10 +88,18 @@ fn Case.convert(self, step: Conversion, edit content: Content, edit calls: List<
   if turn.is_failure { fail Broken { at: step } }
 }
 
+// The same reader with no read-only sections: known ones for reading, and unlisted for rewriting.
+fn Case.plain_reader(self, purpose: Purpose) -> Reader {
+  var reader = Reader { ..@reader, read_only_sections: [] }
+  if purpose == :reading { reader.sections.extend(@reader.read_only_sections) }
+  reader
+}
+
 // Returns how opening should end, and the calls that the converter should get.
 fn Case.model_open(self, purpose: Purpose) -> (Outcome, List<Call>) {
+  reader = @plain_reader(purpose)
   header = envelope.Header { kind: @kind, version: @version, sections: @sections }
-  steps: List<Conversion> = match @reader.verdict(header, purpose) {
+  steps: List<Conversion> = match reader.verdict(header, purpose) {
     :allowed => []
     :upgrade_first(route) => route.steps
     :refused(why) => return (:refused(why), [])
@@ -102,7 +111,7 @@ fn Case.model_open(self, purpose: Purpose) -> (Outcome, List<Call>) {
     }
   }
 
-  known = @sections.filter(section => @reader.sections.has(section.name))
+  known = @sections.filter(section => reader.sections.has(section.name))
   var content = Content { payload: @payload, sections: known }
   var version = @version, calls = List<Call>()
   for at, step in steps {
@@ -113,7 +122,7 @@ fn Case.model_open(self, purpose: Purpose) -> (Outcome, List<Call>) {
 
     // The reader has to accept these sections as it would in an envelope.
     left = envelope.Header { kind: @kind, version, sections: content.sections }
-    if @reader.verdict(left, purpose) is :refused(:unknown_section(name)) {
+    if reader.verdict(left, purpose) is :refused(:unknown_section(name)) {
       return (:undeclared(name), calls)
     }
   }
