@@ -2,8 +2,9 @@
 //
 // Version 1 of a list has commas between its items, and version 2 has " | ". Version 3 puts a
 // quantity after each item, which this release can only throw away. So it asks before saving over
-// such a list.
+// such a list. It can also read a list's signature, but can't sign one.
 
+import codec
 import envelope { Content, Conversion, LossNotAllowed, Reader, Section }
 
 data BadList {}
@@ -15,6 +16,7 @@ BadList is Shown {
 const list_reader = Reader {
   kind: "shopping-list",
   versions: [2],
+  read_only_sections: ["signature"],
   conversions: [envelope.lossless(1, 2), envelope.lossy(3, 2)],
 }
 
@@ -77,7 +79,13 @@ fn main() {
 
   show("An old list", envelope.wrap("shopping-list", 1, "tea,milk"))
   show("A newer list, in color", envelope.wrap("shopping-list", 3, "tea:2 | milk:1", [color]))
-  show("A signed list", envelope.wrap("shopping-list", 2, "tea", [signature]))
+
+  signed = envelope.wrap("shopping-list", 2, "tea", [signature])
+  show("A signed list", signed)
+  if list_reader.read(signed).content.section("signature") is some(bytes) {
+    Console.print("  its signature can still be read: {codec.hex(bytes)}")
+  }
+
   show("An encrypted list", envelope.wrap("shopping-list", 2, "grn", [cipher]))
   show("An old list that isn't text", envelope.wrap("shopping-list", 1, [0xff]))
 }

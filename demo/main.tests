@@ -28,3 +28,7 @@ test "a lossy save is stopped, and then allowed" {
     ]
   expect lines.count(line => line.starts_with("  stopped")) == 1
 }
+
+test "a signature is shown" {
+  expect printed_lines().has("  its signature can still be read: 5ea1")
+}
