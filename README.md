@@ -144,7 +144,7 @@ panic or run forever.
 - Where a reader's sections go among the unknown ones once they've been edited or converted.
   tests/model.tests compares that, and all of `read`, `draft` and `upgrade`, with a plain version.
 - The words of each failure.
-- Size and speed: test/large.stet runs a 256 MiB payload, a million sections, known or not, and a
-  million conversions.
+- Size and speed: test/large.stet runs a 256 MiB payload, a million sections that are known,
+  read-only or unknown, and a million conversions.
 - That another project can add the package, make each call and run the example above, in
   test/importing.sh.

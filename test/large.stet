@@ -1,7 +1,7 @@
 // Runs a large payload, a great many sections and a very long route through a built program. Work
 // that grew with the square of any of them wouldn't finish.
 
-import envelope { Reader, Section }
+import envelope { Conversion, Reader, Section }
 
 data Wrong { job: Text }
 
@@ -35,16 +35,31 @@ fn knows_many_sections(count: Size) -> Bool {
   Reader { kind: "blob", versions: [1], sections: names }.draft(saved).wrap() == saved
 }
 
-// Every list that's searched is long here, and so is every list that's looked up in one: known and
-// unknown sections, those that a step adds, versions, read-only versions and conversions.
+// A viewer shows them all, and carries them forward when it rewrites the payload.
+fn reads_many_sections(count: Size) -> Bool {
+  sections = List.filled_by(count, i => Section { name: "s{i}", need: :ignorable })
+  saved = envelope.wrap("blob", 1, "", sections)
+  names = sections.map(section => section.name)
+  viewer = Reader { kind: "blob", versions: [1], read_only_sections: names }
+  draft = viewer.draft(saved)
+  viewer.read(saved).content.sections == sections
+    and draft.content.sections.is_empty()
+    and draft.wrap() == saved
+}
+
+// Every list that's searched is long here, and so is every list that's looked up in one: known,
+// read-only and unknown sections, those that a step adds, versions, read-only versions and
+// conversions.
 fn handles_all_at_once(count: u32) -> Bool {
   var reader = Reader { kind: "blob", versions: [] }
   var sections = List<Section>(), added = List<Section>()
   for i in u32(1)..=count {
     sections.push(Section { name: "known {i}", need: :for_reading })
     sections.push(Section { name: "unknown {i}", need: :ignorable })
+    sections.push(Section { name: "read-only {i}", need: :ignorable })
     added.push(Section { name: "added {i}", need: :for_reading })
     reader.sections.extend(["known {i}", "added {i}"])
+    reader.read_only_sections.push("read-only {i}")
     reader.versions.push(i)
     reader.read_only_versions.push(count + i)
     reader.conversions.extend([envelope.lossless(0, i), envelope.lossless(count + i, i)])
@@ -53,7 +68,7 @@ fn handles_all_at_once(count: u32) -> Bool {
   saved = envelope.wrap("blob", 0, "", sections)
   opened = reader.read(saved, (_, edit content) => content.sections.extend(added))
   upgraded = reader.upgrade(saved, (_, edit content) => content.sections.extend(added))
-  opened.content.sections.size == 2 * count
+  opened.content.sections.size == 3 * count
     and upgraded == envelope.wrap("blob", count, "", sections + added)
 }
 
@@ -69,10 +84,29 @@ fn follows_long_route(last: u32) -> Bool {
   opened.content.payload.size == last and not opened.route.is_lossy()
 }
 
+// Only the last step is lossy, so the whole route has to be searched for it.
+fn asks_before_long_route(last: u32) -> Bool {
+  var reader = Reader { kind: "blob", versions: [last] }
+  for version in u32(0)..last {
+    step = Conversion { from: version, to: version + 1, is_lossy: version + 1 == last }
+    reader.conversions.push(step)
+  }
+
+  saved = envelope.wrap("blob", 0, "")
+  _ = reader.draft(saved) catch envelope.LossNotAllowed(loss) {
+    upgraded = reader.upgrade(saved, (_, edit content) => content.payload.push(0), allow_loss: true)
+    return loss.step.to == last and reader.read(upgraded).content.payload.size == last
+  }
+
+  false
+}
+
 fn main() {
   check("a payload of 256 MiB", () => upgrades_large_payload(256 << 20))
   check("a million sections", () => carries_many_sections(1_000_000))
   check("a million known sections", () => knows_many_sections(1_000_000))
+  check("a million read-only sections", () => reads_many_sections(1_000_000))
   check("a million conversions", () => follows_long_route(500_000))
+  check("a lossy route of a million steps", () => asks_before_long_route(1_000_000))
   check("half a million of everything", () => handles_all_at_once(500_000))
 }
