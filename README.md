@@ -120,9 +120,13 @@ The numbers are those of the rules in NOTES.md.
 6. A reader that has the right kind, the necessary sections and any route is never refused, and it
    gets the version at the route's end, which is one that it declared. `read`, `draft` and `upgrade`
    only fail for bad bytes, with the verdict's refusal, with a step's failure, or because a step
-   added an unknown section that guards that use. `upgrade` also fails if the last step left any
-   undeclared section. A refusal names the first reason that applies. A call that needs a `convert`
-   and has none fails with `NoConverter`.
+   added an unknown section that guards that use. `draft` and `upgrade` also fail for loss that
+   isn't allowed, and `upgrade` if the last step left any undeclared section. A refusal names the
+   first reason that applies. A call that gets as far as a step, and has no `convert`, fails with
+   `NoConverter`.
+7. `draft` and `upgrade` never run a lossy step unless `allow_loss` is true. They fail with
+   `LossNotAllowed` just when it's false and the verdict's route is lossy. Then no step has been
+   run, and the failure holds the route's first lossy one.
 
 No bytes or reader can make `wrap`, `inspect`, `verdict`, `read`, `draft`, `draft.wrap` or `upgrade`
 panic or run forever.
@@ -143,6 +147,7 @@ panic or run forever.
 - How ties between routes are broken, against a search of every route.
 - Where a reader's sections go among the unknown ones once they've been edited or converted.
   tests/model.tests compares that, and all of `read`, `draft` and `upgrade`, with a plain version.
+- That `allow_loss` is false if it's left out.
 - The words of each failure.
 - Size and speed: test/large.stet runs a 256 MiB payload, a million sections that are known,
   read-only or unknown, and a million conversions.

@@ -91,8 +91,9 @@ fn open<E>(
     result.route == route and result.version == routes.end_of(route.steps, found.header.version)
   }
 
-  claim if succeeds and result.route.steps.is_empty() {
-    result.content.payload == found.payload
+  claim if route.steps.is_empty() {
+    succeeds
+      and result.content.payload == found.payload
       and result.content.sections
         == known_of(found.header.sections, reader.declared_sections(purpose))
   }

@@ -62,6 +62,13 @@ spec fn lacks_consent(verdict: Verdict, allow_loss: Bool) -> Bool {
   not allow_loss and verdict is :upgrade_first(route) and routes.loss_count(route.steps) > 0
 }
 
+// Whether this is the first lossy step of the verdict's route.
+spec fn is_first_loss(step: Conversion, verdict: Verdict) -> Bool {
+  verdict is :upgrade_first(route)
+    and route.steps.find_where(each => each.is_lossy) is some(at)
+    and route.steps[at] == step
+}
+
 pub fn read(reader: Reader, saved: [u8]) -> Opened
     fails Invalid | Refusal | StepFailed | UndeclaredSection {
   // No bytes can crash it or hang it, which would leave the other claims true.
@@ -176,6 +183,21 @@ pub fn draft(reader: Reader, saved: [u8], allow_loss: Bool) -> Draft
   claim if fails StepFailed(why) { Converter.convert failed why }
   claim if fails UndeclaredSection(stray) { was_barred_by(stray.name, reader, :rewriting) }
 
+  // No lossy step is ever run in a call that doesn't allow loss.
+  claim before Converter.convert(step, _) { allow_loss or not step.is_lossy }
+
+  // Such a call is stopped just when its route is lossy, before any step, and names the first loss.
+  claim if format.decode(saved) returns found
+      and lacks_consent(reader.verdict(found.header, :rewriting), allow_loss) {
+    fails LossNotAllowed(_) and Converter.convert never called
+  }
+
+  claim if fails LossNotAllowed(loss) {
+    not allow_loss
+      and format.decode(saved) returns found
+      and is_first_loss(loss.step, reader.verdict(found.header, :rewriting))
+  }
+
   reader.draft(saved, (step, edit content) => Converter.convert(step, edit content), allow_loss)
 }
 
@@ -238,6 +260,18 @@ pub fn upgrade(reader: Reader, saved: [u8], allow_loss: Bool) -> List<u8>
         and is_carried_out(reader.verdict(found.header, :rewriting)))
   }
 
+  claim before Converter.convert(step, _) { allow_loss or not step.is_lossy }
+  claim if format.decode(saved) returns found
+      and lacks_consent(reader.verdict(found.header, :rewriting), allow_loss) {
+    fails LossNotAllowed(_) and Converter.convert never called
+  }
+
+  claim if fails LossNotAllowed(loss) {
+    not allow_loss
+      and format.decode(saved) returns found
+      and is_first_loss(loss.step, reader.verdict(found.header, :rewriting))
+  }
+
   upgraded =
     reader.upgrade(saved, (step, edit content) => Converter.convert(step, edit content), allow_loss)
   prove format.decode(saved) succeeds
@@ -278,6 +312,12 @@ pub fn draft_as_is(reader: Reader, saved: [u8], allow_loss: Bool) -> Draft
       and reader.verdict(found.header, :rewriting) is :upgrade_first(route)
       and (allow_loss or not route.is_lossy()) {
     fails NoConverter(missing) and route.steps.first() == missing.step
+  }
+
+  // Loss that isn't allowed is reported first.
+  claim if format.decode(saved) returns found
+      and lacks_consent(reader.verdict(found.header, :rewriting), allow_loss) {
+    fails LossNotAllowed(_)
   }
 
   reader.draft(saved, allow_loss: allow_loss)
