@@ -55,16 +55,16 @@ files, replace them with `io.save`, so that a crash can't leave half of one.
 
 `read` and `draft` don't need a `convert` if the reader has no conversions. A call fails with
 `Invalid` for bad bytes, a `Refusal` where the verdict is one, or whatever your `convert` failed with.
-Any section that you add, in a conversion or an edit, has to be in the reader's `sections`. Otherwise
-writing it fails with `UndeclaredSection`, and so does a call as soon as a step adds an unknown one
-that guards that call's use.
+To write a section that you add, in a conversion or an edit, list it in the reader's `sections`.
+Otherwise writing it fails with `UndeclaredSection`, and so does a call as soon as a step adds an
+unknown one that guards that call's use.
 
 A `Reader` lists the `versions` that it reads and writes, any `read_only_versions`, the names of the
 `sections` that it knows, any `read_only_sections`, and its `conversions`, each `lossless(from, to)`
 or `lossy(from, to)`. A read-only section, such as a signature that you can check but can't make, is
-known for reading, and unknown for rewriting or upgrading. A name that's in both lists is fully known.
-`content` starts with the payload and just the sections that are known for that use. The others go by
-their `need`:
+known for reading, and unknown for rewriting or upgrading. A name that's in both lists is fully
+known. `content` starts with the payload and just the sections that are known for that use. The
+others go by their `need`:
 
 | An unknown section that's | Reading | Rewriting or upgrading |
 |-|-|-|
@@ -72,10 +72,10 @@ their `need`:
 | `:for_writing` | allowed | refused |
 | `:for_reading` | refused | refused |
 
-The route with the fewest lossy steps is chosen, and then the shortest. `read` takes a lossy route if
-there's no other. But `draft` and `upgrade` then fail with `LossNotAllowed`, which holds the first
-lossy `step`, before they run any. Ask your user about that file, and if they agree, call again with
-`allow_loss: true`. To ask beforehand, look at the verdict's `route.is_lossy()`.
+The route with the fewest lossy steps is chosen, and then the shortest. `read` takes a lossy route
+if there's no other. But `draft` and `upgrade` then fail with `LossNotAllowed`, which holds the
+first lossy `step`, before they run any. Ask your user about that file, and if they agree, call
+again with `allow_loss: true`. To ask beforehand, look at the verdict's `route.is_lossy()`.
 
 ## The layout
 
@@ -94,11 +94,12 @@ Numbers are unsigned and big-endian. A *sized* field is an 8-byte count, and the
 The checksum catches accidents, and not forgery. An envelope is handled whole, in memory, and an
 upgrade holds the payload three times: the original, the converted copy and the result. It holds a
 section's bytes up to five times, so put bulk in the payload. The sections are checked again after
-each step of a route.
+each step of a route, which also takes a pass over the names that the reader lists.
 
 ## What's proved
 
-The numbers are those of the rules in NOTES.md.
+The numbers are those of the rules in NOTES.md. A read-only section counts as known for reading, and
+as unknown for rewriting or upgrading.
 
 1. `read`, `draft` and `upgrade` never return a payload, or pass it to `convert`, if it's of another
    kind or has an unknown section that guards that use, whether it was saved or a step added it.
@@ -127,6 +128,8 @@ The numbers are those of the rules in NOTES.md.
 7. `draft` and `upgrade` never run a lossy step unless `allow_loss` is true. They fail with
    `LossNotAllowed` just when it's false and the verdict's route is lossy. Then no step has been
    run, and the failure holds the route's first lossy one.
+8. What `draft.wrap` and `upgrade` return has the same read-only sections as the original, in the
+   same order, whatever the steps and edits did. They return nothing if one of those is necessary.
 
 No bytes or reader can make `wrap`, `inspect`, `verdict`, `read`, `draft`, `draft.wrap` or `upgrade`
 panic or run forever.
@@ -136,6 +139,8 @@ panic or run forever.
 - The rules about `convert` are proved in proved.stet, for a converter that may change the content
   in any way, or fail. Nothing checks that yours is right, that it returns without a panic, or that
   a step which you call `lossless` loses nothing.
+- `envelope.wrap` knows no reader. Nothing stops a program from passing it what `read` returned, and
+  so saving a lossy conversion or a stale signature. Save changes through a draft.
 - Other damage, to several bytes, is only caught by the checksum and the layout. About one random
   change in four billion has the right checksum.
 - They rely on the claims of Stet's own libraries, such as its CRC-32, and say nothing of how much

@@ -339,3 +339,53 @@ pub fn wrap_and_read(
 
   reader.read(envelope.wrap(reader.kind, version, payload, sections))
 }
+
+// The sections that the reader knows for reading only. It's written apart from `declared_sections`,
+// so that a slip in that can't change it too.
+spec fn read_only_of(sections: [Section], reader: Reader) -> [Section] {
+  sections.filter(section => {
+    reader.read_only_sections.has(section.name) and not reader.sections.has(section.name)
+  })
+}
+
+// Whether none of those was added, changed or removed, and none guarded the payload.
+spec fn spares_read_only(before: [Section], after: [Section], reader: Reader) -> Bool {
+  read_only_of(after, reader) == read_only_of(before, reader)
+    and every section in read_only_of(before, reader) { section.need == :ignorable }
+}
+
+proof fn read_only_sections_are_unknown(sections: [Section], reader: Reader) {
+  claim read_only_of(sections, reader)
+    == read_only_of(readers.unknown_of(sections, reader.sections), reader)
+}
+
+// Whatever the steps do, and whatever the draft is then changed to, those sections are spared.
+pub fn save_edited(reader: Reader, saved: [u8], allow_loss: Bool, edited: Content) -> List<u8> {
+  claim if succeeds {
+    format.decode(saved) returns before
+      and format.decode(result) returns after
+      and spares_read_only(before.header.sections, after.header.sections, reader)
+  }
+
+  var opened =
+    reader.draft(saved, (step, edit content) => Converter.convert(step, edit content), allow_loss)
+  opened.content = edited
+  written = opened.wrap()
+  proof read_only_sections_are_unknown(format.decode(saved).header.sections, reader)
+  proof read_only_sections_are_unknown(format.decode(written).header.sections, reader)
+  written
+}
+
+pub fn save_upgraded(reader: Reader, saved: [u8], allow_loss: Bool) -> List<u8> {
+  claim if succeeds {
+    format.decode(saved) returns before
+      and format.decode(result) returns after
+      and spares_read_only(before.header.sections, after.header.sections, reader)
+  }
+
+  written =
+    reader.upgrade(saved, (step, edit content) => Converter.convert(step, edit content), allow_loss)
+  proof read_only_sections_are_unknown(format.decode(saved).header.sections, reader)
+  proof read_only_sections_are_unknown(format.decode(written).header.sections, reader)
+  written
+}
