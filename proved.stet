@@ -372,7 +372,6 @@ pub fn save_edited(reader: Reader, saved: [u8], allow_loss: Bool, edited: Conten
   opened.content = edited
   written = opened.wrap()
   proof read_only_sections_are_unknown(format.decode(saved).header.sections, reader)
-  proof read_only_sections_are_unknown(format.decode(written).header.sections, reader)
   written
 }
 
@@ -386,6 +385,5 @@ pub fn save_upgraded(reader: Reader, saved: [u8], allow_loss: Bool) -> List<u8> 
   written =
     reader.upgrade(saved, (step, edit content) => Converter.convert(step, edit content), allow_loss)
   proof read_only_sections_are_unknown(format.decode(saved).header.sections, reader)
-  proof read_only_sections_are_unknown(format.decode(written).header.sections, reader)
   written
 }

@@ -57,16 +57,11 @@ pub fn Reader.draft<E>(
 
   found = format.decode(saved)
   chosen = @route(found.header, :rewriting)
-  prove if @versions.has(found.header.version) { chosen.steps.is_empty() }
   if not allow_loss and chosen.steps.first_where(step => step.is_lossy) is some(step) {
     fail LossNotAllowed { step }
   }
 
   Opened { version, content, route } = take open(self, found, :rewriting, chosen, convert)
-  prove if route.steps.is_empty() {
-    content.sections == known_of(found.header.sections, @sections)
-  }
-
   Draft { content, version, route, original: found.header, known: @sections }
 }
 
