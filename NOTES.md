@@ -10,13 +10,17 @@ None.
 3. My data is never put through a lossy conversion when a lossless route exists.
 4. A failed conversion leaves my original intact, and gives back nothing half converted.
 5. What I wrap is what comes back, and damaged bytes are refused.
-6. A program that can handle my data, directly or by its conversions, is never refused, and only
-   ever gets a version that it declared. But one that can rewrite my data only with loss has to say
-   so.
+6. A program that can handle my data, directly or by its conversions, is never refused, and what it
+   reads or drafts is always in a version that it declared. So is what it saves, unless it gives a
+   target. But one that can rewrite my data only with loss has to say so.
 7. I never get a draft or upgraded bytes that went through a lossy step unless that call allowed
-   loss.
+   loss. A lossy step in saving a draft needs the consent of the call that saves it.
 8. A program never adds, changes or removes a section that it knows only for reading, and never
    rewrites a payload that such a section guards.
+9. What I save for an audience is refused by none of its members, and none needs a lossy step to use
+   it.
+10. What I save for a named version is in that version.
+11. A target gets round no rule about sections, loss or failed conversions.
 
 ## Other rules
 - Converting in memory in order to read is a read, and wrapping the result again is a write. So an
@@ -36,8 +40,8 @@ None.
   the end. So a rewrite that changes nothing gives the same bytes.
 - A conversion may add an undeclared section that doesn't guard the call's use. It's then in
   `content`, but it can't be written.
-- A version that the reader can use as it is isn't converted. To have an old one upgraded on
-  rewriting, list it in `read_only_versions`, or not at all.
+- With no target, a version that the reader can use as it is isn't converted. To have an old one
+  upgraded on rewriting, list it in `read_only_versions`, or not at all.
 - A conversion may go to a lower version, and a route may pass through versions that the reader
   doesn't list. Either way the verdict is `upgrade_first`.
 - Between routes with as many lossy steps and as many steps, the one to the highest version wins, and
@@ -46,3 +50,10 @@ None.
   no route.
 - Bytes whose first four are damaged or missing, as in an empty file, are `:not_an_envelope`.
 - Bytes after an envelope, an unknown layout revision and an unknown need are all refused.
+- The versions that a saver lists play no part in the route to a target. So an upgrade whose start
+  meets the target gives the same bytes, even if the saver knows nothing of that version.
+- An undeclared section in a draft stops a save for a target before any step, even one that would
+  have removed it. Asking for the draft's route doesn't look at its content, and so still answers.
+- When no version suits an audience, the member that's named is the first that leaves none of the
+  versions that the saver can reach, with or without loss. A member of another kind leaves none.
+- A member's refusal is its verdict on the finished envelope. Its own conversions aren't run.
