@@ -100,6 +100,17 @@ fn open<E>(
 
   sections = reader.known_among(found.header.sections, purpose)
   var content = Content { payload: found.payload, sections }
+  run_steps(reader, route, purpose, edit content, convert)
+  Opened { version: route.end(found.header.version), content, route }
+}
+
+fn run_steps<E>(
+  reader: Reader,
+  route: Route,
+  purpose: Purpose,
+  edit content: Content,
+  convert: fn(Conversion, edit Content) fails E,
+) fails UndeclaredSection | E {
   for step in route.steps {
     convert(step, edit content)
 
@@ -108,6 +119,4 @@ fn open<E>(
       fail UndeclaredSection { name }
     }
   }
-
-  Opened { version: route.steps.last()?.to else found.header.version, content, route }
 }

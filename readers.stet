@@ -136,10 +136,15 @@ fn Reader.route(self, header: Header, purpose: Purpose) -> Route fails Refusal {
     if @can_open_by(other, header, purpose) { succeeds and routes.is_as_good(result.steps, other) }
   }
 
-  if header.kind != @kind { fail :wrong_kind(header.kind) }
-  if @first_barrier(header.sections, purpose) is some(name) { fail :unknown_section(name) }
+  @check_understood(header, purpose)
   route = routes.best_route(@conversions, header.version, @usable_versions(purpose))
   route else fail :no_route(header.version)
+}
+
+// Judges the kind and the sections, but not the version.
+fn Reader.check_understood(self, header: Header, purpose: Purpose) fails Refusal {
+  if header.kind != @kind { fail :wrong_kind(header.kind) }
+  if @first_barrier(header.sections, purpose) is some(name) { fail :unknown_section(name) }
 }
 
 // Returns the name of the first unknown section that guards this purpose.

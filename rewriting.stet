@@ -27,6 +27,12 @@ LossNotAllowed is Shown {
   }
 }
 
+fn check_consent(route: Route, allow_loss: Bool) fails LossNotAllowed {
+  if not allow_loss and route.steps.first_where(step => step.is_lossy) is some(step) {
+    fail LossNotAllowed { step }
+  }
+}
+
 // Opens an envelope for rewriting. It calls `convert` as `read` does, until it has a version that
 // the reader can write. If that takes a lossy step, it fails before running any, unless
 // `allow_loss` is true.
@@ -57,10 +63,7 @@ pub fn Reader.draft<E>(
 
   found = format.decode(saved)
   chosen = @route(found.header, :rewriting)
-  if not allow_loss and chosen.steps.first_where(step => step.is_lossy) is some(step) {
-    fail LossNotAllowed { step }
-  }
-
+  check_consent(chosen, allow_loss)
   Opened { version, content, route } = take open(self, found, :rewriting, chosen, convert)
   Draft { content, version, route, original: found.header, known: @sections }
 }
@@ -88,13 +91,7 @@ pub fn Draft.wrap(self) -> List<u8> fails UndeclaredSection {
     succeeds and format.decode(result).header.sections == @original.sections
   }
 
-  names = Set.of(@known)
-  for section in @content.sections {
-    if not names.has(section.name) { fail UndeclaredSection { name: section.name } }
-  }
-
-  sections = merged(@original.sections, @content.sections, @known)
-  format.encode(Header { kind: @original.kind, version: @version, sections }, @content.payload)
+  format.encode(new_header(@original, @version, @content.sections, @known), @content.payload)
 }
 
 // Returns the envelope in a version that the reader can write. If it's in one already, that's the
@@ -124,6 +121,20 @@ pub fn Reader.upgrade<E>(
   }
 
   @draft(saved, convert, allow_loss).wrap()
+}
+
+// Returns the header to write, with the reader's `own` sections and the original's unknown ones.
+fn new_header(original: Header, version: Version, own: [Section], known: [Text]) -> Header
+    fails UndeclaredSection {
+  check_declared(own, known)
+  Header { kind: original.kind, version, sections: merged(original.sections, own, known) }
+}
+
+fn check_declared(sections: [Section], known: [Text]) fails UndeclaredSection {
+  names = Set.of(known)
+  for section in sections {
+    if not names.has(section.name) { fail UndeclaredSection { name: section.name } }
+  }
 }
 
 // Puts the reader's `own` sections in the places where its known ones were, and any more at the

@@ -16,6 +16,9 @@ pub fn Route.is_lossy(self) -> Bool {
   @steps.any(step => step.is_lossy)
 }
 
+// Returns the version that this route leads to from `start`.
+internal fn Route.end(self, start: Version) -> Version { @steps.last()?.to else start }
+
 // Whether these steps are all among `conversions`, and join up to lead from `start` to a goal.
 pub spec fn is_route(
   steps: [Conversion],
