@@ -29,6 +29,7 @@ pub type NoConverter = readers.NoConverter
 pub type Draft = readers.Draft
 pub type LossNotAllowed = readers.LossNotAllowed
 pub type UndeclaredSection = readers.UndeclaredSection
+pub type Target = readers.Target
 
 // Returns the bytes to save for a new payload. To change a saved one, use `Reader.draft`, which
 // keeps the sections that you don't know.

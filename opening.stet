@@ -86,7 +86,7 @@ fn open<E>(
   take route: Route,
   convert: fn(Conversion, edit Content) fails E,
 ) -> Opened fails UndeclaredSection | E {
-  proved require reader.can_open_by(route.steps, found.header, purpose)
+  proved require reader.understands(found.header, purpose)
   claim if succeeds {
     result.route == route and result.version == routes.end_of(route.steps, found.header.version)
   }

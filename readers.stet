@@ -1,6 +1,6 @@
 // Decides what a reader may do with an envelope, from its header alone.
 
-part opening, rewriting
+part opening, rewriting, targets
 
 import ./format { Header, Invalid, Need, Section, Version }
 import ./routes { Conversion, Route }

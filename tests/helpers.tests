@@ -13,6 +13,19 @@ pub fn note_reader() -> Reader {
   }
 }
 
+// The newest release of a list program, which can convert back to the older ones' versions.
+pub const newest = Reader {
+  kind: "list",
+  versions: [3],
+  sections: ["tags"],
+  conversions: [
+    envelope.lossless(1, 2),
+    envelope.lossless(2, 3),
+    envelope.lossless(3, 2),
+    envelope.lossy(2, 1),
+  ],
+}
+
 pub fn ignorable(name: Str, bytes: [u8] = []) -> Section {
   Section { name, need: :ignorable, bytes }
 }
@@ -21,6 +34,9 @@ pub fn ignorable(name: Str, bytes: [u8] = []) -> Section {
 pub fn mark_step(step: Conversion, edit content: Content) {
   content.payload.extend(" {step.from}>{step.to}")
 }
+
+// A call that ran any step would end with this failure.
+pub fn broken_step(step: Conversion, edit _content: Content) { fail Broken { at: step } }
 
 // Scrambles the payload, and says so in a section that `note_reader` doesn't know.
 pub fn zip_step(_step: Conversion, edit content: Content) {

@@ -1,7 +1,7 @@
 import envelope {
   Content, Conversion, LossNotAllowed, Reader, Refusal, Route, Section, lossless, lossy, wrap,
 }
-import ./helpers { Broken, ignorable, mark_step }
+import ./helpers { broken_step, ignorable, mark_step }
 
 fn list_reader(more: [Conversion] = []) -> Reader {
   Reader { kind: "list", versions: [2], conversions: [lossless(1, 2), lossy(3, 2)] + more }
@@ -14,9 +14,6 @@ fn newer_list() -> List<u8> {
 fn drop_quantities(_step: Conversion, edit content: Content) {
   content.payload = content.payload.split('|').map(item => copy item.cut(':').0).join("|")
 }
-
-// A call that ran any step would end with this failure.
-fn broken_step(step: Conversion, edit _content: Content) { fail Broken { at: step } }
 
 test "a lossy route is offered for both purposes, and is taken for reading" {
   verdict = list_reader().verdict(envelope.inspect(newer_list()), each(envelope.Purpose.all))
