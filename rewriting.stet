@@ -3,13 +3,14 @@
 
 part of readers
 
-// An envelope that's open for rewriting. Change its `content`, and call `wrap`.
+// An envelope that's open for rewriting. Change its `content`, and call `wrap` or `wrap_for`.
 pub type Draft {
   pub content: Content,
   pub readonly version: Version,
   pub readonly route: Route,
   original: Header,
   known: List<Text>,
+  conversions: List<Conversion>,
 }
   // No draft exists of an envelope that has an unknown necessary section.
   claim every section in @original.sections {
@@ -50,6 +51,7 @@ pub fn Reader.draft<E>(
       and result.version == routes.end_of(result.route.steps, found.header.version)
       and result.original == found.header
       and result.known == @sections
+      and result.conversions == @conversions
   }
 
   claim if format.decode(saved) returns found
@@ -65,7 +67,14 @@ pub fn Reader.draft<E>(
   chosen = @route(found.header, :rewriting)
   check_consent(chosen, allow_loss)
   Opened { version, content, route } = take open(self, found, :rewriting, chosen, convert)
-  Draft { content, version, route, original: found.header, known: @sections }
+  Draft {
+    content,
+    version,
+    route,
+    original: found.header,
+    known: @sections,
+    conversions: @conversions,
+  }
 }
 
 // Returns the bytes to save in place of the original.

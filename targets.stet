@@ -8,10 +8,7 @@ pub type Target = | version(Version)
 // Returns the route that `upgrade_for` would take. It's empty if the envelope meets the target.
 pub fn Reader.route_for(self, header: Header, target: Target) -> Route fails Refusal {
   @check_understood(header, :rewriting)
-  match target {
-    :version(version) =>
-      routes.best_route(@conversions, header.version, [version]) else fail :no_route(header.version)
-  }
+  target.route_from(header.version, @conversions)
 }
 
 // Returns the envelope in a version that meets the target, going straight from the saved one. If
@@ -28,4 +25,36 @@ pub fn Reader.upgrade_for<E>(
   check_consent(route, allow_loss)
   Opened { version, content, .. } = take open(self, found, :rewriting, route, convert)
   format.encode(new_header(found.header, version, content.sections, @sections), content.payload)
+}
+
+// Returns the route that `wrap_for` would take. It doesn't look at the content.
+pub fn Draft.route_for(self, target: Target) -> Route fails Refusal {
+  target.route_from(@version, @conversions)
+}
+
+// Returns the bytes to save in place of the original, in a version that meets the target. The steps
+// are run on a copy of the content, so the draft can be saved again. A lossy route needs
+// `allow_loss`, however the draft was opened.
+pub fn Draft.wrap_for<E>(
+  self,
+  target: Target,
+  convert: fn(Conversion, edit Content) fails E = no_converter,
+  allow_loss: Bool = false,
+) -> List<u8> fails UndeclaredSection | Refusal | LossNotAllowed | E {
+  check_declared(@content.sections, @known)
+  route = @route_for(target)
+  check_consent(route, allow_loss)
+
+  // Running the steps needs no more of the reader than the sections that it can write.
+  saver = Reader { kind: @original.kind, versions: [], sections: @known }
+  var content = copy @content
+  run_steps(saver, route, :rewriting, edit content, convert)
+  header = new_header(@original, route.end(@version), content.sections, @known)
+  format.encode(header, content.payload)
+}
+
+fn Target.route_from(self, start: Version, conversions: [Conversion]) -> Route fails Refusal {
+  match self {
+    :version(version) => routes.best_route(conversions, start, [version]) else fail :no_route(start)
+  }
 }
