@@ -2,7 +2,7 @@
 // and decides whether a reader may read it, may rewrite it or must first upgrade it.
 //
 // `wrap` makes an envelope. To open one, declare a `Reader`, and call its `verdict`, `read`,
-// `draft` or `upgrade`.
+// `draft` or `upgrade`. To save for other programs, give a `Target` to `upgrade_for` or `wrap_for`.
 
 pub module
 
@@ -30,6 +30,9 @@ pub type Draft = readers.Draft
 pub type LossNotAllowed = readers.LossNotAllowed
 pub type UndeclaredSection = readers.UndeclaredSection
 pub type Target = readers.Target
+pub type Member = readers.Member
+pub type NoSuitableVersion = readers.NoSuitableVersion
+pub type MemberWouldRefuse = readers.MemberWouldRefuse
 
 // Returns the bytes to save for a new payload. To change a saved one, use `Reader.draft`, which
 // keeps the sections that you don't know.

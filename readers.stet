@@ -1,6 +1,6 @@
 // Decides what a reader may do with an envelope, from its header alone.
 
-part opening, rewriting, targets
+part opening, rewriting, targets, audiences
 
 import ./format { Header, Invalid, Need, Section, Version }
 import ./routes { Conversion, Route }

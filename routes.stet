@@ -87,6 +87,24 @@ pub fn best_route(conversions: [Conversion], start: Version, goals: [Version]) -
   Route { steps }
 }
 
+// Returns the versions that some route leads to from `start`, which is one of them.
+pub fn reachable_from(conversions: [Conversion], start: Version) -> List<Version> {
+  // The search runs backward, so it's given each conversion the other way round.
+  best_ways(conversions.map(turned), [start]).keys()
+}
+
+fn turned(step: Conversion) -> Conversion { Conversion { ..step, from: step.to, to: step.from } }
+
+// Returns the versions from which a lossless route leads to one of `goals`, which are among them.
+pub fn lossless_starts(conversions: [Conversion], goals: [Version]) -> Set<Version> {
+  var starts = Set<Version>()
+  for version, way in best_ways(conversions, goals) {
+    if way.losses == 0 { starts.add(version) }
+  }
+
+  starts
+}
+
 // Returns the best way from each version that has one. This is Dijkstra's algorithm, run backward
 // from all the goals at once.
 fn best_ways(conversions: [Conversion], goals: [Version]) -> Map<Version, Way> {

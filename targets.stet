@@ -2,13 +2,14 @@
 
 part of readers
 
-// Who a save is for.
-pub type Target = | version(Version)
+// Who a save is for. An audience is met by any version that suits all of its members.
+pub type Target = version(Version) | audience(List<Member>)
 
 // Returns the route that `upgrade_for` would take. It's empty if the envelope meets the target.
-pub fn Reader.route_for(self, header: Header, target: Target) -> Route fails Refusal {
+pub fn Reader.route_for(self, header: Header, target: Target) -> Route
+    fails Refusal | NoSuitableVersion {
   @check_understood(header, :rewriting)
-  target.route_from(header.version, @conversions)
+  target.route_from(header.kind, header.version, @conversions)
 }
 
 // Returns the envelope in a version that meets the target, going straight from the saved one. If
@@ -19,17 +20,20 @@ pub fn Reader.upgrade_for<E>(
   target: Target,
   convert: fn(Conversion, edit Content) fails E,
   allow_loss: Bool = false,
-) -> List<u8> fails Invalid | Refusal | LossNotAllowed | UndeclaredSection | E {
+) -> List<u8>
+    fails Invalid | Refusal | NoSuitableVersion | LossNotAllowed | UndeclaredSection | MemberWouldRefuse | E {
   found = format.decode(saved)
   route = @route_for(found.header, target)
   check_consent(route, allow_loss)
   Opened { version, content, .. } = take open(self, found, :rewriting, route, convert)
-  format.encode(new_header(found.header, version, content.sections, @sections), content.payload)
+  header = new_header(found.header, version, content.sections, @sections)
+  target.check_accepted(header)
+  format.encode(header, content.payload)
 }
 
 // Returns the route that `wrap_for` would take. It doesn't look at the content.
-pub fn Draft.route_for(self, target: Target) -> Route fails Refusal {
-  target.route_from(@version, @conversions)
+pub fn Draft.route_for(self, target: Target) -> Route fails Refusal | NoSuitableVersion {
+  target.route_from(@original.kind, @version, @conversions)
 }
 
 // Returns the bytes to save in place of the original, in a version that meets the target. The steps
@@ -40,7 +44,8 @@ pub fn Draft.wrap_for<E>(
   target: Target,
   convert: fn(Conversion, edit Content) fails E = no_converter,
   allow_loss: Bool = false,
-) -> List<u8> fails UndeclaredSection | Refusal | LossNotAllowed | E {
+) -> List<u8>
+    fails UndeclaredSection | Refusal | NoSuitableVersion | LossNotAllowed | MemberWouldRefuse | E {
   check_declared(@content.sections, @known)
   route = @route_for(target)
   check_consent(route, allow_loss)
@@ -50,11 +55,24 @@ pub fn Draft.wrap_for<E>(
   var content = copy @content
   run_steps(saver, route, :rewriting, edit content, convert)
   header = new_header(@original, route.end(@version), content.sections, @known)
+  target.check_accepted(header)
   format.encode(header, content.payload)
 }
 
-fn Target.route_from(self, start: Version, conversions: [Conversion]) -> Route fails Refusal {
+fn Target.route_from(self, kind: Str, start: Version, conversions: [Conversion]) -> Route
+    fails Refusal | NoSuitableVersion {
   match self {
     :version(version) => routes.best_route(conversions, start, [version]) else fail :no_route(start)
+    :audience(members) => audience_route(members, kind, start, conversions)
+  }
+}
+
+// Steps may change the sections, so an audience can only judge those in the finished header.
+fn Target.check_accepted(self, header: Header) fails MemberWouldRefuse {
+  :audience(members) = self else return
+  for at, member in members {
+    if member.reader.verdict(header, member.purpose) is :refused(refusal) {
+      fail MemberWouldRefuse { member: at, refusal }
+    }
   }
 }

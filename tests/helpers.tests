@@ -1,4 +1,4 @@
-import envelope { Content, Conversion, Reader, Section }
+import envelope { Content, Conversion, Member, Reader, Section, Target }
 
 pub data Broken { at: Conversion }
 
@@ -24,6 +24,26 @@ pub const newest = Reader {
     envelope.lossless(3, 2),
     envelope.lossy(2, 1),
   ],
+}
+
+pub const middle = Reader { kind: "list", versions: [2], conversions: [envelope.lossless(1, 2)] }
+pub const oldest = Reader { kind: "list", versions: [1] }
+
+pub fn reading(reader: Reader) -> Member { Member { reader, purpose: :reading } }
+pub fn rewriting(reader: Reader) -> Member { Member { reader, purpose: :rewriting } }
+
+// From version 3, `newest` meets these as it is, without loss, with loss and not at all.
+pub fn sample_targets() -> List<Target> {
+  [
+    :version(3),
+    :version(2),
+    :version(1),
+    :version(7),
+    :audience([]),
+    :audience([rewriting(middle)]),
+    :audience([reading(oldest)]),
+    :audience([reading(note_reader())]),
+  ]
 }
 
 pub fn ignorable(name: Str, bytes: [u8] = []) -> Section {

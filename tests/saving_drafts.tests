@@ -2,7 +2,7 @@ import envelope {
   Content, Draft, LossNotAllowed, NoConverter, Reader, Refusal, Section, UndeclaredSection,
   lossless, lossy, wrap,
 }
-import ./helpers { Broken, broken_step, ignorable, mark_step, newest, zip_step }
+import ./helpers { Broken, broken_step, ignorable, mark_step, newest, sample_targets, zip_step }
 
 const color = ignorable("color", "green")
 
@@ -51,7 +51,7 @@ test "a version that can't be reached is refused, with the draft's own" {
 test "an undeclared section in a draft comes before its route, its loss and its steps" {
   var draft = edited_list()
   draft.content.sections.push(ignorable("stray"))
-  target = envelope.Target.version(u32(each(1, 2, 3, 7)))
+  target = each(sample_targets())
   expect draft.wrap_for(target, broken_step) fails UndeclaredSection { name: "stray" }
   expect draft.route_for(:version(2)).steps == [lossless(3, 2)]
 }

@@ -2,7 +2,7 @@ import envelope {
   Invalid, LossNotAllowed, Reader, Refusal, Section, UndeclaredSection, inspect, lossless, lossy,
   wrap,
 }
-import ./helpers { Broken, broken_step, ignorable, mark_step, newest, zip_step }
+import ./helpers { Broken, broken_step, ignorable, mark_step, newest, sample_targets, zip_step }
 
 test "a reader that writes two versions can move a file between them" {
   both = Reader { kind: "list", versions: [1, 2], conversions: [lossless(1, 2)] }
@@ -42,8 +42,8 @@ test "a version that can't be reached is refused, with the saved one" {
   expect newest.upgrade_for(saved, :version(7), broken_step) fails Refusal.no_route(2)
 }
 
-test "no version gets round an unknown section, another kind or bad bytes" {
-  target = envelope.Target.version(u32(each(1, 2, 3, 7)))
+test "no target gets round an unknown section, another kind or bad bytes" {
+  target = each(sample_targets())
   lock = Section { name: "lock", need: :for_writing }
   locked = wrap("list", 3, "tea", [lock])
   expect newest.upgrade_for(locked, target, broken_step) fails Refusal.unknown_section("lock")
