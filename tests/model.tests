@@ -1,8 +1,9 @@
-// Compares `read`, `draft` and `upgrade` with a plain version that acts on the verdict, for
-// readers, envelopes and converters that are drawn at random.
+// Compares `read`, `draft`, `upgrade` and the saves for a target with a plain version that acts on
+// verdicts, for readers, envelopes, targets and converters that are drawn at random.
 
 import envelope {
-  Content, Conversion, LossNotAllowed, Need, Purpose, Reader, Refusal, Section, UndeclaredSection,
+  Content, Conversion, Header, LossNotAllowed, Member, MemberWouldRefuse, Need, NoSuitableVersion,
+  Purpose, Reader, Refusal, Section, Target, UndeclaredSection, Verdict,
 }
 import random
 import ./helpers { Broken }
@@ -22,6 +23,10 @@ data Case {
   payload: List<u8>,
   turns: List<Turn>,
   allow_loss: Bool,
+  target: Target,
+  // What a draft is changed to before it's saved for the target, and that call's own consent.
+  edited: Content,
+  allow_loss_in_save: Bool,
 }
 
 data Call { step: Conversion, given: Content }
@@ -33,6 +38,9 @@ type Outcome =
   | loss_not_allowed(Conversion)
   | broken(Conversion)
   | undeclared(Text)
+  | route(List<Conversion>)
+  | unsuited(Int)
+  | member_refuses(Int, Refusal)
 
 fn some_version(edit rng: random.Rng) -> u32 { u32(rng.below(version_count)) }
 
@@ -49,9 +57,13 @@ fn some_sections(edit rng: random.Rng, among: [Text]) -> List<Section> {
   })
 }
 
-fn some_case(edit rng: random.Rng) -> Case {
-  reader = Reader {
-    kind: "note",
+fn some_kind(edit rng: random.Rng) -> Text {
+  if rng.below(16) == 0 { "notes" } else { "note" }
+}
+
+fn some_reader(edit rng: random.Rng, kind: Str) -> Reader {
+  Reader {
+    kind,
     versions: List.filled_by(1 + rng.below(2), _ => some_version(edit rng)),
     read_only_versions: List.filled_by(rng.below(2), _ => some_version(edit rng)),
     sections: names.filter(_ => rng.below(4) > 0),
@@ -61,21 +73,40 @@ fn some_case(edit rng: random.Rng) -> Case {
       Conversion { from, to: some_version(edit rng), is_lossy: rng.below(2) == 0 }
     }),
   }
+}
 
-  turns = List.filled_by(version_count, _ => {
-    sections = some_sections(edit rng, if rng.below(8) == 0 { names } else { reader.sections })
-    leaves = Content { payload: some_bytes(edit rng), sections }
-    Turn { leaves, is_failure: rng.below(8) == 0 }
+fn some_content(edit rng: random.Rng, reader: Reader) -> Content {
+  sections = some_sections(edit rng, if rng.below(8) == 0 { names } else { reader.sections })
+  Content { payload: some_bytes(edit rng), sections }
+}
+
+fn some_target(edit rng: random.Rng) -> Target {
+  if rng.below(3) == 0 { return :version(some_version(edit rng)) }
+  :audience(List.filled_by(rng.below(4), _ => {
+    kind = some_kind(edit rng)
+    Member { reader: some_reader(edit rng, kind), purpose: Purpose.all[rng.below(2)] }
+  }))
+}
+
+fn some_case(edit rng: random.Rng) -> Case {
+  reader = some_reader(edit rng, "note")
+
+  // There are enough for one route to open a draft and another to save it.
+  turns = List.filled_by(2 * version_count, _ => {
+    Turn { leaves: some_content(edit rng, reader), is_failure: rng.below(8) == 0 }
   })
 
   Case {
     reader,
-    kind: if rng.below(16) == 0 { "notes" } else { "note" },
+    kind: some_kind(edit rng),
     version: some_version(edit rng),
     sections: some_sections(edit rng, names),
     payload: some_bytes(edit rng),
     turns,
     allow_loss: rng.below(2) == 0,
+    target: some_target(edit rng),
+    edited: some_content(edit rng, reader),
+    allow_loss_in_save: rng.below(2) == 0,
   }
 }
 
@@ -95,39 +126,65 @@ fn Case.plain_reader(self, purpose: Purpose) -> Reader {
   reader
 }
 
-// Returns how opening should end, and the calls that the converter should get.
-fn Case.model_open(self, purpose: Purpose) -> (Outcome, List<Call>) {
-  reader = @plain_reader(purpose)
-  header = envelope.Header { kind: @kind, version: @version, sections: @sections }
-  steps: List<Conversion> = match reader.verdict(header, purpose) {
-    :allowed => []
-    :upgrade_first(route) => route.steps
-    :refused(why) => return (:refused(why), [])
-  }
+fn Case.header(self) -> Header {
+  Header { kind: @kind, version: @version, sections: @sections }
+}
 
+fn Case.saved_content(self, purpose: Purpose) -> Content {
+  known = @plain_reader(purpose).sections
+  Content { payload: @payload, sections: @sections.filter(section => known.has(section.name)) }
+}
+
+fn route_in(verdict: Verdict) -> Outcome {
+  match verdict {
+    :allowed => :route([])
+    :upgrade_first(route) => :route(route.steps)
+    :refused(why) => :refused(why)
+  }
+}
+
+fn with_consent(plan: Outcome, allow_loss: Bool) -> Outcome {
+  :route(steps) = plan else return plan
   for step in steps {
-    if step.is_lossy and purpose == :rewriting and not @allow_loss {
-      return (:loss_not_allowed(step), [])
-    }
+    if step.is_lossy and not allow_loss { return :loss_not_allowed(step) }
   }
 
-  known = @sections.filter(section => reader.sections.has(section.name))
-  var content = Content { payload: @payload, sections: known }
-  var version = @version, calls = List<Call>()
-  for at, step in steps {
+  plan
+}
+
+// Returns how following a plan should end, and adds the calls that the converter should get.
+fn Case.model_steps(
+  self,
+  plan: Outcome,
+  start: u32,
+  take content: Content,
+  purpose: Purpose,
+  edit calls: List<Call>,
+) -> Outcome {
+  :route(steps) = plan else return plan
+  var version = start
+  for step in steps {
+    turn = @turns[calls.size]
     calls.push(Call { step, given: content })
-    if @turns[at].is_failure { return (:broken(step), calls) }
-    content = @turns[at].leaves
+    if turn.is_failure { return :broken(step) }
+    content = turn.leaves
     version = step.to
 
     // The reader has to accept these sections as it would in an envelope.
-    left = envelope.Header { kind: @kind, version, sections: content.sections }
-    if reader.verdict(left, purpose) is :refused(:unknown_section(name)) {
-      return (:undeclared(name), calls)
+    left = Header { kind: @kind, version, sections: content.sections }
+    if @plain_reader(purpose).verdict(left, purpose) is :refused(:unknown_section(name)) {
+      return :undeclared(name)
     }
   }
 
-  (:opened(version, steps, content), calls)
+  :opened(version, steps, content)
+}
+
+// Returns how opening should end.
+fn Case.model_open(self, purpose: Purpose, edit calls: List<Call>) -> Outcome {
+  offered = route_in(@plain_reader(purpose).verdict(@header(), purpose))
+  plan = with_consent(offered, @allow_loss or purpose == :reading)
+  @model_steps(plan, @version, @saved_content(purpose), purpose, edit calls)
 }
 
 // Returns how wrapping should end, if opening ended like this.
@@ -148,11 +205,81 @@ fn Case.model_wrap(self, opening: Outcome) -> Outcome {
   :written(envelope.wrap(@kind, version, content.payload, sections + own.reversed()))
 }
 
-type Job = read | draft | upgrade
+// Returns the route that the saver would be given from `start`, if it wrote just these versions.
+fn Case.route_to(self, start: u32, versions: [u32]) -> Outcome {
+  saver = Reader { ..@plain_reader(:rewriting), versions }
+  route_in(saver.verdict(Header { ..@header(), version: start }, :rewriting))
+}
+
+fn Case.suits(self, member: Member, version: u32) -> Bool {
+  verdict = member.reader.verdict(Header { kind: @kind, version, sections: [] }, member.purpose)
+  with_consent(route_in(verdict), false) is :route(_)
+}
+
+// Returns what asking for the target's route from `start` should give.
+fn Case.model_ask(self, start: u32) -> Outcome {
+  members = match @target {
+    :version(version) => return @route_to(start, [version])
+    :audience(members) => members
+  }
+
+  var versions = List.filled_by(version_count, version => u32(version))
+  if @route_to(start, versions) is :refused(why) { return :refused(why) }
+  for at, member in members {
+    versions.retain(version => @suits(member, version))
+    if @route_to(start, versions) is :refused(_) { return :unsuited(at) }
+  }
+
+  @route_to(start, versions)
+}
+
+// Returns how saving this content for the target should end.
+fn Case.model_save(self, start: u32, content: Content, edit calls: List<Call>) -> Outcome {
+  if @model_wrap(:opened(start, [], content)) is :undeclared(name) { return :undeclared(name) }
+  plan = with_consent(@model_ask(start), @allow_loss_in_save)
+  outcome = @model_wrap(@model_steps(plan, start, content, :rewriting, edit calls))
+  if outcome is :written(bytes) and @target is :audience(members) {
+    for at, member in members {
+      verdict = member.reader.verdict(envelope.inspect(bytes), member.purpose)
+      if verdict is :refused(why) { return :member_refuses(at, why) }
+    }
+  }
+
+  outcome
+}
+
+type Job = read | draft | upgrade | ask_header | upgrade_for | ask_draft | wrap_for
 
 fn Case.model(self, job: Job) -> (Outcome, List<Call>) {
-  (opening, calls) = @model_open(if job == :read { :reading } else { :rewriting })
-  (if job == :upgrade { @model_wrap(opening) } else { opening }, calls)
+  var calls = List<Call>()
+  outcome = match job {
+    :read => @model_open(:reading, edit calls)
+    :draft => @model_open(:rewriting, edit calls)
+    :upgrade => @model_wrap(@model_open(:rewriting, edit calls))
+    :ask_header => @model_ask(@version)
+    :upgrade_for => @model_save(@version, @saved_content(:rewriting), edit calls)
+    :ask_draft | :wrap_for => {
+      opening = @model_open(:rewriting, edit calls)
+      :opened(version, _, _) = opening else return (opening, calls)
+      if job == :ask_draft {
+        @model_ask(version)
+      } else {
+        @model_save(version, @edited, edit calls)
+      }
+    }
+  }
+
+  (outcome, calls)
+}
+
+fn Case.draft(self, edit calls: List<Call>) -> envelope.Draft {
+  @reader.draft(@saved(), (step, edit it) => @convert(step, edit it, edit calls), @allow_loss)
+}
+
+fn Case.edited_draft(self, edit calls: List<Call>) -> envelope.Draft {
+  var draft = @draft(edit calls)
+  draft.content = @edited
+  draft
 }
 
 fn Case.run(self, job: Job) -> (Outcome, List<Call>) {
@@ -164,11 +291,7 @@ fn Case.run(self, job: Job) -> (Outcome, List<Call>) {
         :opened(got.version, got.route.steps, got.content)
       }
       :draft => {
-        got = @reader.draft(
-          @saved(),
-          (step, edit it) => @convert(step, edit it, edit calls),
-          @allow_loss,
-        )
+        got = @draft(edit calls)
         :opened(got.version, got.route.steps, got.content)
       }
       :upgrade => :written(
@@ -178,6 +301,26 @@ fn Case.run(self, job: Job) -> (Outcome, List<Call>) {
           @allow_loss,
         )
       )
+      :ask_header => :route(@reader.route_for(@header(), @target).steps)
+      :upgrade_for => :written(
+        @reader.upgrade_for(
+          @saved(),
+          @target,
+          (step, edit it) => @convert(step, edit it, edit calls),
+          @allow_loss_in_save,
+        )
+      )
+      :ask_draft => :route(@edited_draft(edit calls).route_for(@target).steps)
+      :wrap_for => {
+        draft = @edited_draft(edit calls)
+        :written(
+          draft.wrap_for(
+            @target,
+            (step, edit it) => @convert(step, edit it, edit calls),
+            @allow_loss_in_save,
+          )
+        )
+      }
     }
   } catch problem {
     match problem {
@@ -185,6 +328,8 @@ fn Case.run(self, job: Job) -> (Outcome, List<Call>) {
       LossNotAllowed(loss) => :loss_not_allowed(loss.step)
       Broken(broken) => :broken(broken.at)
       UndeclaredSection(stray) => :undeclared(stray.name)
+      NoSuitableVersion(why) => :unsuited(why.member)
+      MemberWouldRefuse(why) => :member_refuses(why.member, why.refusal)
       envelope.Invalid(why) => panic("a sound envelope was refused: {why}")
     }
   }
@@ -211,4 +356,18 @@ test "the drawn cases end in every way, and take long and lossy routes" {
   expect runs.any(run => run.0 is :broken(_) and run.1.size > 1)
   expect runs.any(run => run.0 is :written(_) and run.1.is_empty())
   expect runs.any(run => run.0 is :written(_) and run.1.count(call => call.step.is_lossy) > 1)
+}
+
+test "the drawn saves for a target end in every way" {
+  var rng = random.new(1)
+  job = each(Job.upgrade_for, Job.wrap_for)
+  runs = List.filled_by(2000, _ => some_case(edit rng).model(job))
+  expect runs.any(run => run.0 is :refused(:no_route(_)))
+  expect runs.any(run => run.0 is :unsuited(0)) and runs.any(run => run.0 is :unsuited(2))
+  expect runs.any(run => run.0 is :loss_not_allowed(_))
+  expect runs.any(run => run.0 is :undeclared(_))
+  expect runs.any(run => run.0 is :broken(_))
+  expect runs.any(run => run.0 is :member_refuses(1, _) and not run.1.is_empty())
+  expect runs.any(run => run.0 is :written(_) and run.1.is_empty())
+  expect runs.any(run => run.0 is :written(_) and run.1.size > 1)
 }
