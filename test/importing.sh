@@ -45,6 +45,11 @@ expect_call 'notes.draft(saved, convert).wrap().size' 44
 expect_call 'notes.draft(saved, allow_loss: true).wrap().size' 44
 expect_call 'notes.upgrade(saved, convert).size' 44
 expect_call 'notes.upgrade(saved, convert, allow_loss: true).size' 44
+expect_call 'notes.route_for(envelope.inspect(saved), :version(1)).steps.size' 0
+expect_call 'notes.upgrade_for(saved, :audience([]), convert).size' 44
+expect_call 'notes.draft(saved).route_for(:audience([])).steps.size' 0
+expect_call 'notes.draft(saved).wrap_for(:version(1)).size' 44
+expect_call 'notes.draft(saved).wrap_for(:version(1), convert, allow_loss: true).size' 44
 
 # Callers copy the example in README.md.
 sed -n '/^```stet$/,/^```$/p' "$package/README.md" | grep -v '^```' >src/main.stet

@@ -1,7 +1,7 @@
-// Runs a large payload, a great many sections and a very long route through a built program. Work
-// that grew with the square of any of them wouldn't finish.
+// Runs a large payload, a great many sections, a very long route and large audiences through a
+// built program. Work that grew with the square of any of them wouldn't finish.
 
-import envelope { Conversion, Reader, Section }
+import envelope { Conversion, Member, Reader, Section }
 
 data Wrong { job: Text }
 
@@ -101,6 +101,52 @@ fn asks_before_long_route(last: u32) -> Bool {
   false
 }
 
+// It writes `last`, and converts each version to the one before it.
+fn downgrader(last: u32) -> Reader {
+  conversions = List.filled_by(last, i => envelope.lossless(u32(i + 1), u32(i)))
+  Reader { kind: "blob", versions: [last], conversions }
+}
+
+// Each member can convert up to its own version, so the oldest one's is the nearest that suits all.
+fn saves_for_audience(count: u32, chain: u32) -> Bool {
+  var members = List<Member>()
+  for i in reverse u32(0)..count {
+    conversions = List.filled_by(chain, at => envelope.lossless(i + u32(at), i + u32(at) + 1))
+    reader = Reader { kind: "blob", versions: [i + chain], conversions }
+    members.push(Member { reader, purpose: :rewriting })
+  }
+
+  target = envelope.Target.audience(members)
+  saver = downgrader(2 * chain)
+  saved = envelope.wrap("blob", 2 * chain, "")
+  expected = envelope.wrap("blob", chain, List.filled(chain, u8(0)))
+  saver.upgrade_for(saved, target, (_, edit content) => content.payload.push(0)) == expected
+    and saver.draft(saved).wrap_for(target, (_, edit content) => content.payload.push(0))
+      == expected
+}
+
+// The saver's conversions can't be searched again for each member.
+fn names_last_of_many_members(count: Size, last: u32) -> Bool {
+  var members =
+    List.filled(count, Member { reader: Reader { kind: "blob", versions: [0] }, purpose: :reading })
+  members[count - 1].reader.versions = [1]
+  header = envelope.Header { kind: "blob", version: last, sections: [] }
+  _ = downgrader(last).route_for(header, :audience(members)) catch envelope.NoSuitableVersion(why) {
+    return why.member == count - 1
+  }
+
+  false
+}
+
+fn saves_large_draft(size: Size, count: Size) -> Bool {
+  sections = List.filled_by(count, i => Section { name: "s{i}", need: :ignorable })
+  payload = List.filled(size, u8(7))
+  member = Member { reader: Reader { kind: "blob", versions: [0] }, purpose: :rewriting }
+  draft = downgrader(1).draft(envelope.wrap("blob", 1, payload, sections))
+  draft.wrap_for(:audience(List.filled(100, member)), (_, edit _) => {})
+    == envelope.wrap("blob", 0, payload, sections)
+}
+
 fn main() {
   check("a payload of 256 MiB", () => upgrades_large_payload(256 << 20))
   check("a million sections", () => carries_many_sections(1_000_000))
@@ -109,4 +155,7 @@ fn main() {
   check("a million conversions", () => follows_long_route(500_000))
   check("a lossy route of a million steps", () => asks_before_long_route(1_000_000))
   check("half a million of everything", () => handles_all_at_once(500_000))
+  check("a hundred members of ten thousand conversions", () => saves_for_audience(100, 10_000))
+  check("a million members", () => names_last_of_many_members(1_000_000, 1_000_000))
+  check("a large draft for a hundred members", () => saves_large_draft(256 << 20, 1_000_000))
 }
