@@ -2,10 +2,11 @@
 //
 // Version 1 of a list has commas between its items, and version 2 has " | ". Version 3 puts a
 // quantity after each item, which this release can only throw away. So it asks before saving over
-// such a list. It can also read a list's signature, but can't sign one.
+// such a list. It can also read a list's signature, but can't sign one. A list that it shares
+// with the older release is saved in a version that both can rewrite.
 
 import codec
-import envelope { Content, Conversion, LossNotAllowed, Reader, Section }
+import envelope { Content, Conversion, LossNotAllowed, Member, Reader, Section }
 
 data BadList {}
 
@@ -17,13 +18,17 @@ const list_reader = Reader {
   kind: "shopping-list",
   versions: [2],
   read_only_sections: ["signature"],
-  conversions: [envelope.lossless(1, 2), envelope.lossy(3, 2)],
+  conversions: [envelope.lossless(1, 2), envelope.lossless(2, 1), envelope.lossy(3, 2)],
 }
+
+const older_release = Reader { kind: "shopping-list", versions: [1] }
 
 fn convert(step: Conversion, edit content: Content) {
   text = content.payload.utf8() else fail BadList {}
   converted = match (step.from, step.to) {
     (1, 2) => text.replace(",", " | ")
+    // Version 1 can't hold an item that has a comma, and a lossless step mustn't split it in two.
+    (2, 1) if not text.has(',') => text.replace(" | ", ",")
     (3, 2) => text.split('|').map(item => copy item.cut(':').0.trim()).join(" | ")
     else => fail BadList {}
   }
@@ -42,6 +47,18 @@ fn add_item(saved: [u8], item: Str) -> List<u8> {
 
   draft.content.payload.extend(" | {item}")
   draft.wrap()
+}
+
+// The same for a list that the older release has to be able to rewrite too.
+fn add_shared_item(saved: [u8], item: Str) -> List<u8> {
+  both = envelope.Target.audience([
+    Member { reader: list_reader, purpose: :rewriting },
+    Member { reader: older_release, purpose: :rewriting },
+  ])
+
+  var draft = list_reader.draft(saved, convert)
+  draft.content.payload.extend(" | {item}")
+  draft.wrap_for(both, convert)
 }
 
 fn describe(verdict: envelope.Verdict) -> Text {
@@ -72,6 +89,16 @@ fn show(title: Str, saved: [u8]) {
   Console.print("  now holds {items}, with the sections {names}")
 }
 
+fn show_shared(saved: [u8]) {
+  Console.print("A list that's shared with the older release")
+  verdict = older_release.verdict(envelope.inspect(add_item(saved, "jam")), :rewriting)
+  Console.print("  with no target, that release is {describe(verdict)}")
+
+  opened = older_release.read(add_shared_item(saved, "jam"))
+  items = opened.content.payload.utf8_lossy()
+  Console.print("  saved for both, it reads version {opened.version}: {items}")
+}
+
 fn main() {
   color = Section { name: "color", need: :ignorable, bytes: "green" }
   signature = Section { name: "signature", need: :for_writing, bytes: [0x5e, 0xa1] }
@@ -88,4 +115,5 @@ fn main() {
 
   show("An encrypted list", envelope.wrap("shopping-list", 2, "grn", [cipher]))
   show("An old list that isn't text", envelope.wrap("shopping-list", 1, [0xff]))
+  show_shared(envelope.wrap("shopping-list", 1, "tea,milk"))
 }

@@ -32,3 +32,16 @@ test "a lossy save is stopped, and then allowed" {
 test "a signature is shown" {
   expect printed_lines().has("  its signature can still be read: 5ea1")
 }
+
+test "a shared list stays open to the older release" {
+  expect printed_lines().last_items(2) == [
+    "  with no target, that release is refused, as "
+      + "no conversions lead from version 2 to one that can be used",
+    "  saved for both, it reads version 1: tea,milk,jam",
+  ]
+}
+
+test "an item that version 1 can't hold isn't split in two" {
+  saved = envelope.wrap("shopping-list", 1, "tea")
+  expect add_shared_item(saved, "jam, seedless") fails BadList {}
+}
