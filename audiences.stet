@@ -23,21 +23,70 @@ MemberWouldRefuse is Shown {
   fn text(self) -> Text { "member {@member} would refuse it: {@refusal}" }
 }
 
+// Whether each member has this kind, and can open this version as it is or without loss.
+spec fn suits_all(members: [Member], kind: Str, version: Version) -> Bool {
+  every member in members { suits(member, kind, version) }
+}
+
+spec fn suits(member: Member, kind: Str, version: Version) -> Bool {
+  reader = member.reader
+  reader.kind == kind
+    and routes.leads_without_loss(reader.conversions, version, reader.declared(member.purpose))
+}
+
+// Whether the conversions lead to any version that suits these members.
+spec fn can_suit(members: [Member], kind: Str, start: Version, conversions: [Conversion]) -> Bool {
+  any version: Version {
+    routes.leads_to(conversions, start, version) and suits_all(members, kind, version)
+  }
+}
+
 // Returns the saver's best route from `start` to a version that suits every member.
 fn audience_route(members: [Member], kind: Str, start: Version, conversions: [Conversion]) -> Route
     fails NoSuitableVersion {
+  claim never panics
+  claim terminates
+  claim if succeeds {
+    Target.audience(members).is_reached_by(result.steps, kind, start, conversions)
+  }
+
+  claim every other: List<Conversion> {
+    if Target.audience(members).is_reached_by(other, kind, start, conversions) {
+      succeeds and routes.is_as_good(result.steps, other)
+    }
+  }
+
+  claim if fails NoSuitableVersion(why) {
+    Target.audience(members).is_ruled_out_by(why.member, kind, start, conversions)
+  }
+
   var goals = routes.reachable_from(conversions, start)
+  prove routes.is_route([], conversions, start, [start])
+  prove goals.has(start)
   for at, member in members {
+    invariant goals.size > 0
+    invariant every version: Version {
+      goals.has(version)
+        == (routes.leads_to(conversions, start, version)
+          and suits_all(members[..at], kind, version))
+    }
+
+    prove goals.has(goals[0])
+    prove can_suit(members[..at], kind, start, conversions)
     suitable = member.suitable_versions(kind)
     goals.retain(version => suitable.has(version))
     if goals.is_empty() { fail NoSuitableVersion { member: at } }
   }
 
+  prove goals.has(goals[0])
+  prove routes.leads_to(conversions, start, goals[0])
   routes.best_route(conversions, start, goals) else panic("each goal is reachable")
 }
 
 // Returns the versions of this kind that the member can open, as they are or without loss.
 fn Member.suitable_versions(self, kind: Str) -> Set<Version> {
+  claim every version: Version { result.has(version) == suits(self, kind, version) }
+
   if @reader.kind != kind { return Set() }
   routes.lossless_starts(@reader.conversions, @reader.usable_versions(@purpose))
 }

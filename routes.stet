@@ -43,6 +43,22 @@ pub spec fn is_as_good(steps: [Conversion], other: [Conversion]) -> Bool {
     or (loss_count(steps) == loss_count(other) and steps.size <= other.size)
 }
 
+// Whether any route leads from `start` to `end`, with or without loss.
+pub spec fn leads_to(conversions: [Conversion], start: Version, end: Version) -> Bool {
+  any steps: List<Conversion> { is_route(steps, conversions, start, [end]) }
+}
+
+// Whether any route with no lossy step leads from `start` to a goal.
+pub spec fn leads_without_loss(
+  conversions: [Conversion],
+  start: Version,
+  goals: [Version],
+) -> Bool {
+  any steps: List<Conversion> {
+    is_route(steps, conversions, start, goals) and loss_count(steps) == 0
+  }
+}
+
 // A way to get from the version `start` to the version `goal`. `first` is the position of its first
 // conversion, or none if it's already there.
 data Way { start: Version, goal: Version, losses: Size = 0, length: Size = 0, first: Size? = none }
@@ -89,17 +105,46 @@ pub fn best_route(conversions: [Conversion], start: Version, goals: [Version]) -
 
 // Returns the versions that some route leads to from `start`, which is one of them.
 pub fn reachable_from(conversions: [Conversion], start: Version) -> List<Version> {
+  claim terminates
+  claim every version: Version { result.has(version) == leads_to(conversions, start, version) }
+
   // The search runs backward, so it's given each conversion the other way round.
-  best_ways(conversions.map(turned), [start]).keys()
+  backward = conversions.map(turned)
+  ways = best_ways(backward, [start])
+  prove every version: Version { ways.has(version) == leads_to(conversions, start, version) } by {
+    ways_are_routes(ways, backward, [start], version)
+    routes_can_be_turned(conversions, backward, start, version)
+    routes_can_be_turned(backward, conversions, version, start)
+  }
+
+  ways.keys()
 }
 
 fn turned(step: Conversion) -> Conversion { Conversion { ..step, from: step.to, to: step.from } }
 
 // Returns the versions from which a lossless route leads to one of `goals`, which are among them.
 pub fn lossless_starts(conversions: [Conversion], goals: [Version]) -> Set<Version> {
+  claim terminates
+  claim every version: Version {
+    result.has(version) == leads_without_loss(conversions, version, goals)
+  }
+
+  ways = best_ways(conversions, goals)
   var starts = Set<Version>()
-  for version, way in best_ways(conversions, goals) {
+  for version, way in ways {
+    invariant every other: Version {
+      starts.has(other)
+        == (not _rest.has(other) and ways.get(other) is some(best) and best.losses == 0)
+    }
+
     if way.losses == 0 { starts.add(version) }
+  }
+
+  prove every version: Version {
+    (ways.get(version) is some(way) and way.losses == 0)
+      == leads_without_loss(conversions, version, goals)
+  } by {
+    ways_are_routes(ways, conversions, goals, version)
   }
 
   starts

@@ -5,9 +5,71 @@ part of readers
 // Who a save is for. An audience is met by any version that suits all of its members.
 pub type Target = version(Version) | audience(List<Member>)
 
+pub spec fn Target.is_met_by(self, kind: Str, version: Version) -> Bool {
+  match self {
+    :version(named) => version == named
+    :audience(members) => suits_all(members, kind, version)
+  }
+}
+
+// Whether these steps are among `conversions`, and lead from `start` to a version that meets it.
+pub spec fn Target.is_reached_by(
+  self,
+  steps: [Conversion],
+  kind: Str,
+  start: Version,
+  conversions: [Conversion],
+) -> Bool {
+  end = routes.end_of(steps, start)
+  routes.is_route(steps, conversions, start, [end]) and @is_met_by(kind, end)
+}
+
+// Whether some reachable version suits the members before this one, and none suits this one too.
+pub spec fn Target.is_ruled_out_by(
+  self,
+  member: Int,
+  kind: Str,
+  start: Version,
+  conversions: [Conversion],
+) -> Bool {
+  self is :audience(members)
+    and 0 <= member < members.size
+    and can_suit(members[..member], kind, start, conversions)
+    and not can_suit(members[..member + 1], kind, start, conversions)
+}
+
 // Returns the route that `upgrade_for` would take. It's empty if the envelope meets the target.
 pub fn Reader.route_for(self, header: Header, target: Target) -> Route
     fails Refusal | NoSuitableVersion {
+  claim never panics
+  claim terminates
+  claim if succeeds {
+    @understands(header, :rewriting)
+      and target.is_reached_by(result.steps, header.kind, header.version, @conversions)
+  }
+
+  claim if @understands(header, :rewriting) and target.is_met_by(header.kind, header.version) {
+    succeeds and result.steps.is_empty()
+  }
+
+  // A saver that has any way to meet the target isn't refused, and is given the best way.
+  claim every other: List<Conversion> {
+    if @understands(header, :rewriting)
+        and target.is_reached_by(other, header.kind, header.version, @conversions) {
+      succeeds and routes.is_as_good(result.steps, other)
+    }
+  }
+
+  claim if fails Refusal(why) {
+    @is_first_obstacle(why, header, :rewriting)
+      and (why is not :no_route(_) or target is :version(_))
+  }
+
+  claim if fails NoSuitableVersion(why) {
+    @understands(header, :rewriting)
+      and target.is_ruled_out_by(why.member, header.kind, header.version, @conversions)
+  }
+
   @check_understood(header, :rewriting)
   target.route_from(header.kind, header.version, @conversions)
 }
@@ -33,6 +95,24 @@ pub fn Reader.upgrade_for<E>(
 
 // Returns the route that `wrap_for` would take. It doesn't look at the content.
 pub fn Draft.route_for(self, target: Target) -> Route fails Refusal | NoSuitableVersion {
+  claim never panics
+  claim terminates
+  claim if succeeds {
+    target.is_reached_by(result.steps, @original.kind, @version, @conversions)
+  }
+
+  claim if target.is_met_by(@original.kind, @version) { succeeds and result.steps.is_empty() }
+  claim every other: List<Conversion> {
+    if target.is_reached_by(other, @original.kind, @version, @conversions) {
+      succeeds and routes.is_as_good(result.steps, other)
+    }
+  }
+
+  claim if fails Refusal(why) { target is :version(_) and why == :no_route(@version) }
+  claim if fails NoSuitableVersion(why) {
+    target.is_ruled_out_by(why.member, @original.kind, @version, @conversions)
+  }
+
   target.route_from(@original.kind, @version, @conversions)
 }
 

@@ -81,3 +81,77 @@ proof fn no_route_is_better(
     no_route_is_better(ways, conversions, goals, steps[1..], steps[0].to)
   }
 }
+
+// The route that a settled way stands for, which has `length` steps.
+spec fn steps_from(
+  ways: Map<Version, Way>,
+  conversions: [Conversion],
+  start: Version,
+  length: Int,
+) -> [Conversion] {
+  if length <= 0 { return [] }
+  way = ways.get(start) else return []
+  index = way.first else return []
+  step = conversions.get(index) else return []
+  [step] + steps_from(ways, conversions, step.to, length - 1)
+}
+
+proof fn a_way_is_a_route(
+  ways: Map<Version, Way>,
+  conversions: [Conversion],
+  goals: [Version],
+  start: Version,
+) {
+  require are_real(ways, conversions, goals) and ways.has(start)
+  decreases ways[start].length
+
+  spec steps = steps_from(ways, conversions, start, ways[start].length)
+
+  claim is_route(steps, conversions, start, goals)
+  claim steps.size == ways[start].length and loss_count(steps) == ways[start].losses
+
+  if ways[start].first is some(index) {
+    a_way_is_a_route(ways, conversions, goals, conversions[index].to)
+  }
+}
+
+// A version has a way just if it has a route, and a lossless way just if it has a lossless route.
+proof fn ways_are_routes(
+  ways: Map<Version, Way>,
+  conversions: [Conversion],
+  goals: [Version],
+  start: Version,
+) {
+  require are_real(ways, conversions, goals) and are_best(ways, conversions, goals)
+
+  claim ways.has(start)
+    == any steps: List<Conversion> { is_route(steps, conversions, start, goals) }
+  claim (ways.get(start) is some(way) and way.losses == 0)
+    == leads_without_loss(conversions, start, goals)
+
+  if ways.has(start) { a_way_is_a_route(ways, conversions, goals, start) }
+  prove every steps: List<Conversion> {
+    if is_route(steps, conversions, start, goals) {
+      ways.get(start) is some(best) and costs_at_most(best, loss_count(steps), steps.size)
+    }
+  } by {
+    no_route_is_better(ways, conversions, goals, steps, start)
+  }
+}
+
+proof fn routes_can_be_turned(
+  conversions: [Conversion],
+  backward: [Conversion],
+  start: Version,
+  end: Version,
+) {
+  require every step in conversions { backward.has(turned(step)) }
+
+  claim if leads_to(conversions, start, end) { leads_to(backward, end, start) }
+
+  prove every steps: List<Conversion> {
+    if is_route(steps, conversions, start, [end]) { leads_to(backward, end, start) }
+  } by {
+    prove is_route(steps.reversed().map(turned), backward, end, [start])
+  }
+}
