@@ -135,6 +135,22 @@ pub fn Reader.upgrade<E>(
 // Returns the header to write, with the reader's `own` sections and the original's unknown ones.
 fn new_header(original: Header, version: Version, own: [Section], known: [Text]) -> Header
     fails UndeclaredSection {
+  claim succeeds == own.all(section => known.has(section.name))
+  claim if fails UndeclaredSection(stray) {
+    not known.has(stray.name) and any section in own { section.name == stray.name }
+  }
+
+  claim if succeeds {
+    result.kind == original.kind
+      and result.version == version
+      and known_of(result.sections, known) == own
+      and unknown_of(result.sections, known) == unknown_of(original.sections, known)
+  }
+
+  claim if own == known_of(original.sections, known) {
+    succeeds and result.sections == original.sections
+  }
+
   check_declared(own, known)
   Header { kind: original.kind, version, sections: merged(original.sections, own, known) }
 }

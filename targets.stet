@@ -38,6 +38,20 @@ pub spec fn Target.is_ruled_out_by(
     and not can_suit(members[..member + 1], kind, start, conversions)
 }
 
+// Whether the version meets the target, and no member lacks a section that guards its use.
+pub spec fn Target.is_served_by(self, header: Header) -> Bool {
+  @is_met_by(header.kind, header.version) and match self {
+    :version(_) => true
+    :audience(members) => every member in members {
+      member.reader.understands(header, member.purpose)
+    }
+  }
+}
+
+spec fn is_lossless_use(verdict: Verdict) -> Bool {
+  verdict is :allowed or (verdict is :upgrade_first(route) and routes.loss_count(route.steps) == 0)
+}
+
 // Returns the route that `upgrade_for` would take. It's empty if the envelope meets the target.
 pub fn Reader.route_for(self, header: Header, target: Target) -> Route
     fails Refusal | NoSuitableVersion {
@@ -84,6 +98,33 @@ pub fn Reader.upgrade_for<E>(
   allow_loss: Bool = false,
 ) -> List<u8>
     fails Invalid | Refusal | NoSuitableVersion | LossNotAllowed | UndeclaredSection | MemberWouldRefuse | E {
+  claim if succeeds and target is :version(named) { format.decode(result).header.version == named }
+
+  // Each member's own verdict lets it use what's saved, and by no lossy step.
+  claim if succeeds and target is :audience(members) {
+    format.decode(result) returns after and every member in members {
+      is_lossless_use(member.reader.verdict(after.header, member.purpose))
+    }
+  }
+
+  claim if succeeds {
+    format.decode(saved) returns before
+      and format.decode(result) returns after
+      and @understands(before.header, :rewriting)
+      and after.header.kind == @kind
+      and after.header.version
+        == routes.end_of(@route_for(before.header, target).steps, before.header.version)
+      and unknown_of(after.header.sections, @sections)
+        == unknown_of(before.header.sections, @sections)
+  }
+
+  // An envelope that serves the target already comes back as it is.
+  claim if format.decode(saved) returns found
+      and @understands(found.header, :rewriting)
+      and target.is_served_by(found.header) {
+    succeeds and result == saved
+  }
+
   found = format.decode(saved)
   route = @route_for(found.header, target)
   check_consent(route, allow_loss)
@@ -126,6 +167,22 @@ pub fn Draft.wrap_for<E>(
   allow_loss: Bool = false,
 ) -> List<u8>
     fails UndeclaredSection | Refusal | NoSuitableVersion | LossNotAllowed | MemberWouldRefuse | E {
+  claim if succeeds and target is :version(named) { format.decode(result).header.version == named }
+
+  // Each member's own verdict lets it use what's saved, and by no lossy step.
+  claim if succeeds and target is :audience(members) {
+    format.decode(result) returns after and every member in members {
+      is_lossless_use(member.reader.verdict(after.header, member.purpose))
+    }
+  }
+
+  claim if succeeds {
+    format.decode(result) returns after
+      and after.header.kind == @original.kind
+      and after.header.version == routes.end_of(@route_for(target).steps, @version)
+      and unknown_of(after.header.sections, @known) == unknown_of(@original.sections, @known)
+  }
+
   check_declared(@content.sections, @known)
   route = @route_for(target)
   check_consent(route, allow_loss)
@@ -149,6 +206,20 @@ fn Target.route_from(self, kind: Str, start: Version, conversions: [Conversion])
 
 // Steps may change the sections, so an audience can only judge those in the finished header.
 fn Target.check_accepted(self, header: Header) fails MemberWouldRefuse {
+  proved require @is_met_by(header.kind, header.version)
+  claim succeeds == @is_served_by(header)
+  claim if fails MemberWouldRefuse(why) {
+    self is :audience(members)
+      and members.find_where(each => not each.reader.understands(header, each.purpose))
+        == why.member
+      and members[why.member].reader.is_first_obstacle(
+        why.refusal,
+        header,
+        members[why.member].purpose,
+      )
+      and why.refusal is :unknown_section(_)
+  }
+
   :audience(members) = self else return
   for at, member in members {
     if member.reader.verdict(header, member.purpose) is :refused(refusal) {
