@@ -1,13 +1,15 @@
 // This file is only here for its proofs. A function that takes a closure is proved for the closures
 // that it's given, so these pass one that may do anything at all to the content, or fail.
 
+part proved_targets
+
 import ./envelope
 import ./format { Invalid, Section, Version }
 import ./readers {
-  Content, Draft, LossNotAllowed, NoConverter, Opened, Purpose, Reader, Refusal, UndeclaredSection,
-  Verdict, known_of,
+  Content, Draft, LossNotAllowed, MemberWouldRefuse, NoConverter, NoSuitableVersion, Opened,
+  Purpose, Reader, Refusal, Target, UndeclaredSection, Verdict, known_of,
 }
-import ./routes { Conversion }
+import ./routes { Conversion, Route }
 
 // The code tells one failure from another.
 pub data StepFailed { code: Int }

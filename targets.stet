@@ -48,6 +48,19 @@ pub spec fn Target.is_served_by(self, header: Header) -> Bool {
   }
 }
 
+// Whether this is the first member that one of these sections bars, and it names such a section.
+pub spec fn Target.is_first_barred(self, why: MemberWouldRefuse, sections: [Section]) -> Bool {
+  self is :audience(members)
+    and members.get(why.member) is some(member)
+    and why.refusal is :unknown_section(name)
+    and (any section in sections {
+      section.name == name and not member.reader.may_pass(section, member.purpose)
+    })
+    and every earlier in members[..why.member] {
+      earlier.reader.may_pass_all(sections, earlier.purpose)
+    }
+}
+
 spec fn is_lossless_use(verdict: Verdict) -> Bool {
   verdict is :allowed or (verdict is :upgrade_first(route) and routes.loss_count(route.steps) == 0)
 }
@@ -129,9 +142,7 @@ pub fn Reader.upgrade_for<E>(
   route = @route_for(found.header, target)
   check_consent(route, allow_loss)
   Opened { version, content, .. } = take open(self, found, :rewriting, route, convert)
-  header = new_header(found.header, version, content.sections, @sections)
-  target.check_accepted(header)
-  format.encode(header, content.payload)
+  target.wrap(found.header, version, content, @sections)
 }
 
 // Returns the route that `wrap_for` would take. It doesn't look at the content.
@@ -191,9 +202,7 @@ pub fn Draft.wrap_for<E>(
   saver = Reader { kind: @original.kind, versions: [], sections: @known }
   var content = copy @content
   run_steps(saver, route, :rewriting, edit content, convert)
-  header = new_header(@original, route.end(@version), content.sections, @known)
-  target.check_accepted(header)
-  format.encode(header, content.payload)
+  target.wrap(@original, route.end(@version), content, @known)
 }
 
 fn Target.route_from(self, kind: Str, start: Version, conversions: [Conversion]) -> Route
@@ -204,21 +213,60 @@ fn Target.route_from(self, kind: Str, start: Version, conversions: [Conversion])
   }
 }
 
+// Returns the bytes to save for the content that a route has left.
+fn Target.wrap(
+  self,
+  original: Header,
+  version: Version,
+  content: Content,
+  known: [Text],
+) -> List<u8> fails UndeclaredSection | MemberWouldRefuse {
+  proved require @is_met_by(original.kind, version)
+  proved require every section in original.sections {
+    known.has(section.name) or section.need == :ignorable
+  }
+
+  claim if succeeds {
+    format.decode(result) returns found
+      and @is_served_by(found.header)
+      and found.payload == content.payload
+      and found.header.kind == original.kind
+      and found.header.version == version
+      and known_of(found.header.sections, known) == content.sections
+      and unknown_of(found.header.sections, known) == unknown_of(original.sections, known)
+  }
+
+  claim if version == original.version
+      and content.sections == known_of(original.sections, known)
+      and @is_served_by(original) {
+    succeeds and format.decode(result).header == original
+  }
+
+  claim if fails UndeclaredSection(stray) {
+    not known.has(stray.name) and content.sections.any(section => section.name == stray.name)
+  }
+
+  claim if fails MemberWouldRefuse(why) {
+    content.sections.all(section => known.has(section.name))
+      and @is_first_barred(why, content.sections)
+  }
+
+  header = new_header(original, version, content.sections, known)
+  prove every section in content.sections { header.sections.has(section) }
+  prove every section in unknown_of(header.sections, known) { section.need == :ignorable }
+  prove every section in header.sections {
+    section.need == :ignorable or content.sections.has(section)
+  }
+
+  @check_accepted(header)
+  format.encode(header, content.payload)
+}
+
 // Steps may change the sections, so an audience can only judge those in the finished header.
 fn Target.check_accepted(self, header: Header) fails MemberWouldRefuse {
   proved require @is_met_by(header.kind, header.version)
   claim succeeds == @is_served_by(header)
-  claim if fails MemberWouldRefuse(why) {
-    self is :audience(members)
-      and members.find_where(each => not each.reader.understands(header, each.purpose))
-        == why.member
-      and members[why.member].reader.is_first_obstacle(
-        why.refusal,
-        header,
-        members[why.member].purpose,
-      )
-      and why.refusal is :unknown_section(_)
-  }
+  claim if fails MemberWouldRefuse(why) { @is_first_barred(why, header.sections) }
 
   :audience(members) = self else return
   for at, member in members {

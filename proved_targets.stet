@@ -1,0 +1,120 @@
+// The claims about a user's converter in a save for a target.
+
+part of proved
+
+// Whether the route goes on with this step, after as many as have been run.
+spec fn is_next_on(step: Conversion, route: Route) -> Bool {
+  route.steps.get(Converter.convert.calls.size) == step
+}
+
+spec fn is_first_loss_on(step: Conversion, route: Route) -> Bool {
+  route.steps.find_where(each => each.is_lossy) is some(at) and route.steps[at] == step
+}
+
+// Whether the last step left a section of this name that the reader can't write, and either it's
+// necessary or that step ended the route.
+spec fn was_left_undeclared(name: Str, reader: Reader, route: Route) -> Bool {
+  not reader.sections.has(name)
+    and last Converter.convert(_, left) returned _
+    and left.sections.any(section => section.name == name)
+    and (was_barred_by(name, reader, :rewriting)
+      or Converter.convert.calls.size == route.steps.size)
+}
+
+pub fn upgrade_for(reader: Reader, saved: [u8], target: Target, allow_loss: Bool) -> List<u8> {
+  claim never panics
+  claim terminates
+
+  // No step sees a payload that the saver mayn't rewrite, and none follows one that failed.
+  claim before Converter.convert(_, _) {
+    format.decode(saved) returns found and reader.understands(found.header, :rewriting)
+  }
+
+  claim before Converter.convert(_, given) { reader.may_pass_all(given.sections, :rewriting) }
+  claim before Converter.convert(_, _) { Converter.convert never failed }
+  claim if Converter.convert failed _ { fails StepFailed(_) }
+
+  // The content passes untouched from the envelope, through each step, to what's written.
+  claim before Converter.convert(_, given) {
+    format.decode(saved) returns found
+      and is_latest(given.payload, given.sections, reader, found, :rewriting)
+  }
+
+  claim if succeeds {
+    format.decode(saved) returns found
+      and format.decode(result) returns written
+      and is_latest(
+        written.payload,
+        known_of(written.header.sections, reader.sections),
+        reader,
+        found,
+        :rewriting,
+      )
+  }
+
+  // The steps are those that asking gives, and all are run before the members judge the result.
+  claim before Converter.convert(step, _) {
+    format.decode(saved) returns found
+      and reader.route_for(found.header, target) returns route
+      and is_next_on(step, route)
+  }
+
+  claim if succeeds or fails MemberWouldRefuse(_) {
+    format.decode(saved) returns found
+      and reader.route_for(found.header, target) returns route
+      and Converter.convert.calls.size == route.steps.size
+  }
+
+  // A lossy route is stopped before any step, unless the call allows loss.
+  claim before Converter.convert(step, _) { allow_loss or not step.is_lossy }
+  claim if not allow_loss
+      and format.decode(saved) returns found
+      and reader.route_for(found.header, target) returns route
+      and routes.loss_count(route.steps) > 0 {
+    fails LossNotAllowed(_) and Converter.convert never called
+  }
+
+  // It only fails for a true reason.
+  claim if fails Invalid(why) { format.decode(saved) fails problem and problem == why }
+  claim if fails Refusal(why) {
+    format.decode(saved) returns found
+      and reader.route_for(found.header, target) fails Refusal(asked)
+      and asked == why
+  }
+
+  claim if fails NoSuitableVersion(why) {
+    format.decode(saved) returns found
+      and reader.route_for(found.header, target) fails NoSuitableVersion(asked)
+      and asked == why
+  }
+
+  claim if fails LossNotAllowed(loss) {
+    not allow_loss
+      and format.decode(saved) returns found
+      and reader.route_for(found.header, target) returns route
+      and is_first_loss_on(loss.step, route)
+  }
+
+  claim if fails StepFailed(why) { Converter.convert failed why }
+  claim if fails UndeclaredSection(stray) {
+    format.decode(saved) returns found
+      and reader.route_for(found.header, target) returns route
+      and was_left_undeclared(stray.name, reader, route)
+  }
+
+  claim if fails MemberWouldRefuse(why) {
+    if Converter.convert called {
+      last Converter.convert(_, left) returned _ and target.is_first_barred(why, left.sections)
+    } else {
+      format.decode(saved) returns found
+        and target.is_first_barred(why, known_of(found.header.sections, reader.sections))
+    }
+  }
+
+  reader.upgrade_for(
+    saved,
+    target,
+    (step, edit content) => Converter.convert(step, edit content),
+    allow_loss,
+  )
+}
