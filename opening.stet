@@ -111,6 +111,8 @@ fn run_steps<E>(
   edit content: Content,
   convert: fn(Conversion, edit Content) fails E,
 ) fails UndeclaredSection | E {
+  claim if route.steps.is_empty() { succeeds and content == old content }
+
   for step in route.steps {
     convert(step, edit content)
 

@@ -118,3 +118,154 @@ pub fn upgrade_for(reader: Reader, saved: [u8], target: Target, allow_loss: Bool
     allow_loss,
   )
 }
+
+// Whether this is what the last conversion left, or else, if none has run, the draft's content.
+spec fn is_latest_of(payload: [u8], sections: [Section], draft: Draft) -> Bool {
+  if Converter.convert called {
+    last Converter.convert(_, left) returned _
+      and left.payload == payload
+      and left.sections == sections
+  } else {
+    payload == draft.content.payload and sections == draft.content.sections
+  }
+}
+
+spec fn is_all_declared(opened: Draft, reader: Reader) -> Bool {
+  every section in opened.content.sections { reader.sections.has(section.name) }
+}
+
+// The draft is any that the reader has opened, with any content.
+pub fn wrap_for(reader: Reader, opened: Draft, target: Target, allow_loss: Bool) -> List<u8> {
+  proved require opened.belongs_to(reader)
+  claim never panics
+  claim terminates
+
+  // An undeclared section in the draft comes before all else.
+  claim if not is_all_declared(opened, reader) {
+    fails UndeclaredSection(_) and Converter.convert never called
+  }
+
+  claim before Converter.convert(_, given) { reader.may_pass_all(given.sections, :rewriting) }
+  claim before Converter.convert(_, _) { Converter.convert never failed }
+  claim if Converter.convert failed _ { fails StepFailed(_) }
+  claim before Converter.convert(_, given) { is_latest_of(given.payload, given.sections, opened) }
+  claim if succeeds {
+    format.decode(result) returns written
+      and is_latest_of(written.payload, known_of(written.header.sections, reader.sections), opened)
+  }
+
+  claim before Converter.convert(step, _) {
+    opened.route_for(target) returns route and is_next_on(step, route)
+  }
+
+  claim if succeeds or fails MemberWouldRefuse(_) {
+    opened.route_for(target) returns route and Converter.convert.calls.size == route.steps.size
+  }
+
+  claim before Converter.convert(step, _) { allow_loss or not step.is_lossy }
+  claim if not allow_loss
+      and is_all_declared(opened, reader)
+      and opened.route_for(target) returns route
+      and routes.loss_count(route.steps) > 0 {
+    fails LossNotAllowed(_) and Converter.convert never called
+  }
+
+  claim if fails Refusal(why) {
+    opened.route_for(target) fails Refusal(asked) and asked == why
+  }
+
+  claim if fails NoSuitableVersion(why) {
+    opened.route_for(target) fails NoSuitableVersion(asked) and asked == why
+  }
+
+  claim if fails LossNotAllowed(loss) {
+    not allow_loss and opened.route_for(target) returns route and is_first_loss_on(loss.step, route)
+  }
+
+  claim if fails StepFailed(why) { Converter.convert failed why }
+  claim if fails UndeclaredSection(stray) {
+    if Converter.convert called {
+      opened.route_for(target) returns route and was_left_undeclared(stray.name, reader, route)
+    } else {
+      not reader.sections.has(stray.name)
+        and opened.content.sections.any(section => section.name == stray.name)
+    }
+  }
+
+  claim if fails MemberWouldRefuse(why) {
+    if Converter.convert called {
+      last Converter.convert(_, left) returned _ and target.is_first_barred(why, left.sections)
+    } else {
+      target.is_first_barred(why, opened.content.sections)
+    }
+  }
+
+  wrapped = opened.wrap_for(
+    target,
+    (step, edit content) => Converter.convert(step, edit content),
+    allow_loss,
+  )
+  prove format.decode(wrapped) succeeds
+  spec written = format.decode(wrapped)
+  spec own = known_of(written.header.sections, reader.sections)
+  prove if Converter.convert never called { written.payload == opened.content.payload }
+  prove if Converter.convert never called { own == opened.content.sections }
+  prove if Converter.convert called {
+    last Converter.convert(_, left) returned _ and left.payload == written.payload
+  }
+
+  prove if Converter.convert called {
+    last Converter.convert(_, left) returned _ and left.sections == own
+  }
+
+  wrapped
+}
+
+// No target, edit or step gets at the sections that the reader can't write.
+pub fn save_edited_for(
+  reader: Reader,
+  saved: [u8],
+  edited: Content,
+  target: Target,
+  allow_loss: Bool,
+) -> List<u8> {
+  claim if succeeds {
+    format.decode(saved) returns before
+      and format.decode(result) returns after
+      and spares_read_only(before.header.sections, after.header.sections, reader)
+  }
+
+  var opened =
+    reader.draft(saved, (step, edit content) => Converter.convert(step, edit content), true)
+  opened.content = edited
+  prove opened.belongs_to(reader)
+  written = opened.wrap_for(
+    target,
+    (step, edit content) => Converter.convert(step, edit content),
+    allow_loss,
+  )
+  proof read_only_sections_are_unknown(format.decode(saved).header.sections, reader)
+  written
+}
+
+pub fn save_upgraded_for(
+  reader: Reader,
+  saved: [u8],
+  target: Target,
+  allow_loss: Bool,
+) -> List<u8> {
+  claim if succeeds {
+    format.decode(saved) returns before
+      and format.decode(result) returns after
+      and spares_read_only(before.header.sections, after.header.sections, reader)
+  }
+
+  written = reader.upgrade_for(
+    saved,
+    target,
+    (step, edit content) => Converter.convert(step, edit content),
+    allow_loss,
+  )
+  proof read_only_sections_are_unknown(format.decode(saved).header.sections, reader)
+  written
+}

@@ -17,8 +17,13 @@ pub type Draft {
     @known.has(section.name) or section.need == :ignorable
   }
 
-// The only routes to a version that the reader can write may lose data, and the call didn't allow
-// that. This is the first lossy step of the one that was chosen.
+// Whether it's saved with this reader's sections and conversions.
+pub spec fn Draft.belongs_to(self, reader: Reader) -> Bool {
+  @known == reader.sections and @conversions == reader.conversions
+}
+
+// The only routes to a version that the reader can write, or to the call's target, may lose data,
+// and the call didn't allow that. This is the first lossy step of the one that was chosen.
 pub data LossNotAllowed { step: Conversion }
 
 LossNotAllowed is Shown {
@@ -50,8 +55,7 @@ pub fn Reader.draft<E>(
       and @versions.has(result.version)
       and result.version == routes.end_of(result.route.steps, found.header.version)
       and result.original == found.header
-      and result.known == @sections
-      and result.conversions == @conversions
+      and result.belongs_to(self)
   }
 
   claim if format.decode(saved) returns found
