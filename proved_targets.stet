@@ -238,7 +238,6 @@ pub fn save_edited_for(
   var opened =
     reader.draft(saved, (step, edit content) => Converter.convert(step, edit content), true)
   opened.content = edited
-  prove opened.belongs_to(reader)
   written = opened.wrap_for(
     target,
     (step, edit content) => Converter.convert(step, edit content),

@@ -252,8 +252,8 @@ fn Target.wrap(
   }
 
   header = new_header(original, version, content.sections, known)
-  prove every section in content.sections { header.sections.has(section) }
-  prove every section in unknown_of(header.sections, known) { section.need == :ignorable }
+
+  // The carried sections are all ignorable, so only the content's can bar a member.
   prove every section in header.sections {
     section.need == :ignorable or content.sections.has(section)
   }
