@@ -39,8 +39,9 @@ fn main() {
 ```
 
 This prints `tea`, `milk` and `version 2, with color`. demo/main.stet is a longer program, which
-meets verdicts, refusals and a lossy save that's stopped and then allowed. If you keep envelopes in
-files, replace them with `io.save`, so that a crash can't leave half of one.
+meets verdicts, refusals and a lossy save that's stopped and then allowed, and saves a list for an
+older release. If you keep envelopes in files, replace them with `io.save`, so that a crash can't
+leave half of one.
 
 ## The calls
 
@@ -52,6 +53,9 @@ files, replace them with `io.save`, so that a crash can't leave half of one.
 | `reader.read(saved, convert)` | Returns the content, its version and the route that was taken. |
 | `reader.draft(saved, convert, allow_loss: false)` | The same for rewriting. Change `draft.content`, and call `draft.wrap()`. |
 | `reader.upgrade(saved, convert, allow_loss: false)` | Returns the envelope in a version that the reader can write. |
+| `draft.wrap_for(target, convert, allow_loss: false)` | Returns the draft's bytes in a version that meets the target. |
+| `reader.upgrade_for(saved, target, convert, allow_loss: false)` | Returns the envelope in a version that meets the target. |
+| `draft.route_for(target)`, `reader.route_for(header, target)` | Returns the route that those would take. |
 
 `read` and `draft` don't need a `convert` if the reader has no conversions. A call fails with
 `Invalid` for bad bytes, a `Refusal` where the verdict is one, or whatever your `convert` failed with.
@@ -77,6 +81,56 @@ if there's no other. But `draft` and `upgrade` then fail with `LossNotAllowed`, 
 first lossy `step`, before they run any. Ask your user about that file, and if they agree, call
 again with `allow_loss: true`. To ask beforehand, look at the verdict's `route.is_lossy()`.
 
+## Saving for other programs
+
+`draft.wrap()` and `upgrade` save a version that the saver writes, which may lock an older release
+out. To say who a save is for, give `wrap_for` or `upgrade_for` a `Target`:
+
+```stet
+const older = Reader { kind: "note", versions: [1] }
+
+// `convert` has to handle this step back too.
+const newer = Reader { ..notes, conversions: notes.conversions + [envelope.lossless(2, 1)] }
+
+fn add_jam(saved: [u8]) -> List<u8> {
+  var draft = newer.draft(saved, convert)
+  draft.content.payload.extend("\njam")
+
+  // To name the version instead, the target would be :version(1).
+  draft.wrap_for(:audience([envelope.Member { reader: older, purpose: :rewriting }]), convert)
+}
+```
+
+The saver's own conversions lead to the target, by the best route as above, and the saver needn't
+list the version that's saved. A draft starts from its own version and edited content, and is never
+changed by a save, so you can try again. An upgrade goes straight from the saved version. If the
+start meets the target, no step is run, and `wrap_for` needs no `convert`. A lossy route needs
+`allow_loss` in that call, however the draft was opened. The saver's sections are judged, and the
+unknown ones carried, as in any rewrite.
+
+An audience is met by any version that suits every `Member`, and the saver is only one if you list
+it. A version suits a member that has the envelope's kind, and can open that version for its
+`purpose`, as it is or by its own lossless conversions. Sections play no part in the choice, since
+steps may change them. But if a member would refuse the finished envelope, the save fails, and no
+other version is tried.
+
+A save for a target fails with the first of these that applies. Members are counted from 0.
+
+| Failure | When |
+|-|-|
+| `Invalid` | The bytes are bad. |
+| `Refusal` | The saver has the wrong kind, or doesn't know a necessary section. |
+| `UndeclaredSection` | The draft has a section that the saver doesn't declare. |
+| `Refusal.no_route(start)` | The named version can't be reached. |
+| `NoSuitableVersion { member }` | No version that suits the audience can be reached, even with loss. Going in order, this member rules out the last one. |
+| `LossNotAllowed { step }` | The route is lossy, and the call doesn't allow that. |
+| Your own, `NoConverter` or `UndeclaredSection` | A step fails, can't be run, or adds a section that can't be written. |
+| `MemberWouldRefuse { member, refusal }` | This is the first member that would refuse the finished envelope. |
+
+To ask first, call `route_for`. It returns the route, which may be empty, or fails with the saver's
+`Refusal` or `NoSuitableVersion`. It runs no step, needs no consent, and judges neither the members'
+sections nor a draft's content.
+
 ## The layout
 
 Numbers are unsigned and big-endian. A *sized* field is an 8-byte count, and then that many bytes.
@@ -94,12 +148,14 @@ Numbers are unsigned and big-endian. A *sized* field is an 8-byte count, and the
 The checksum catches accidents, and not forgery. An envelope is handled whole, in memory, and an
 upgrade holds the payload three times: the original, the converted copy and the result. It holds a
 section's bytes up to five times, so put bulk in the payload. The sections are checked again after
-each step of a route, which also takes a pass over the names that the reader lists.
+each step of a route, which also takes a pass over the names that the reader lists. A draft keeps a
+copy of its reader's conversions, and `wrap_for` converts a copy of its content. Each member of an
+audience takes a pass over the finished envelope's sections.
 
 ## What's proved
 
 The numbers are those of the rules in NOTES.md. A read-only section counts as known for reading, and
-as unknown for rewriting or upgrading.
+as unknown for rewriting or upgrading. Rules 1 to 8 are given for calls with no target.
 
 1. `read`, `draft` and `upgrade` never return a payload, or pass it to `convert`, if it's of another
    kind or has an unknown section that guards that use, whether it was saved or a step added it.
@@ -130,15 +186,35 @@ as unknown for rewriting or upgrading.
    run, and the failure holds the route's first lossy one.
 8. What `draft.wrap` and `upgrade` return has the same read-only sections as the original, in the
    same order, whatever the steps and edits did. They return nothing if one of those is necessary.
+9. For what `wrap_for` or `upgrade_for` saves for an audience, no member's verdict is a refusal or a
+   lossy route. The version is proved to suit them, and the sections are checked on every call.
+10. What they save for a named version is in that version.
+11. For any target:
+    - `route_for` gives a route of the saver's own conversions to a version that meets the target,
+      and an empty one if the start does. No other has fewer lossy steps, or as many and fewer in
+      all. It only fails if the saver has the wrong kind, lacks a necessary section or has no such
+      route, and `NoSuitableVersion` names the member that rules out the last reachable version.
+    - A save runs that route's steps once each, in order, and no others. No step gets, and nothing
+      is saved with, a necessary section that the saver can't write. The content passes from the
+      envelope or the draft through each step to what's written. Unknown sections are carried
+      unchanged and in order, and read-only ones are spared as in 8.
+    - A lossy route is stopped before any step, unless that call allows loss. After a step fails, no
+      other is run, and the caller gets that failure. A save only borrows the draft or the bytes.
+    - A save only fails for a reason in the table of failures that's true. `MemberWouldRefuse` comes
+      after all the steps, and names the first member that a section bars, and such a section.
+    - If the saver may rewrite an envelope that meets the target already, and no member would refuse
+      it, `upgrade_for` returns the same bytes.
 
-No bytes or reader can make `wrap`, `inspect`, `verdict`, `read`, `draft`, `draft.wrap` or `upgrade`
-panic or run forever.
+No bytes, reader or target can make any call in the table of calls, or `draft.wrap`, panic or run
+forever.
 
 ### Where the proofs stop
 
-- The rules about `convert` are proved in proved.stet, for a converter that may change the content
-  in any way, or fail. Nothing checks that yours is right, that it returns without a panic, or that
-  a step which you call `lossless` loses nothing.
+- The rules about `convert` are proved in proved.stet and proved_targets.stet, for a converter that
+  may change the content in any way, or fail. Nothing checks that yours is right, that it returns
+  without a panic, or that a step which you call `lossless` loses nothing.
+- A member is judged by the `Reader` that you give for it. Its own conversions aren't run, so they
+  may still fail on what you save.
 - `envelope.wrap` knows no reader. Nothing stops a program from passing it what `read` returned, and
   so saving a lossy conversion or a stale signature. Save changes through a draft.
 - Other damage, to several bytes, is only caught by the checksum and the layout. About one random
@@ -151,10 +227,14 @@ panic or run forever.
 - That the bytes are laid out as above, against an envelope that was worked by hand.
 - How ties between routes are broken, against a search of every route.
 - Where a reader's sections go among the unknown ones once they've been edited or converted.
-  tests/model.tests compares that, and all of `read`, `draft` and `upgrade`, with a plain version.
+  tests/model.tests compares that, and all of `read`, `draft`, `upgrade`, `route_for`, `wrap_for`
+  and `upgrade_for`, with a plain version.
+- The whole order of a save's failures, which section a member's refusal names if several bar it,
+  and that `wrap_for` fails with `NoConverter` if it needs a `convert` and has none.
 - That `allow_loss` is false if it's left out.
 - The words of each failure.
 - Size and speed: test/large.stet runs a 256 MiB payload, a million sections that are known,
-  read-only or unknown, and a million conversions.
-- That another project can add the package, make each call and run the example above, in
-  test/importing.sh.
+  read-only or unknown, a million conversions, a million members, and a hundred members with ten
+  thousand conversions each.
+- That another project can add the package, make each call, run the first example above and compile
+  the second, in test/importing.sh.

@@ -51,7 +51,7 @@ expect_call 'notes.draft(saved).route_for(:audience([])).steps.size' 0
 expect_call 'notes.draft(saved).wrap_for(:version(1)).size' 44
 expect_call 'notes.draft(saved).wrap_for(:version(1), convert, allow_loss: true).size' 44
 
-# Callers copy the example in README.md.
+# Callers copy the examples in README.md.
 sed -n '/^```stet$/,/^```$/p' "$package/README.md" | grep -v '^```' >src/main.stet
 expect_output 'tea
 milk
