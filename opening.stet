@@ -91,6 +91,7 @@ fn open<E>(
     result.route == route and result.version == routes.end_of(route.steps, found.header.version)
   }
 
+  claim if succeeds { reader.may_pass_all(result.content.sections, purpose) }
   claim if route.steps.is_empty() {
     succeeds
       and result.content.payload == found.payload
@@ -112,6 +113,9 @@ fn run_steps<E>(
   convert: fn(Conversion, edit Content) fails E,
 ) fails UndeclaredSection | E {
   claim if route.steps.is_empty() { succeeds and content == old content }
+  claim if succeeds and not route.steps.is_empty() {
+    reader.may_pass_all(content.sections, purpose)
+  }
 
   for step in route.steps {
     convert(step, edit content)
