@@ -1,7 +1,10 @@
 # Notes
 
 ## Open questions
-None.
+- Should a size limit be able to leave out an ignorable section that the saver doesn't know, or knows
+  only for reading? The ticket for limits says just "ignorable sections", but rules 2 and 8 forbid
+  losing those, and SPEC.md says that they're carried forward. So they stay, even if the save then
+  can't fit. To let a limit leave one out, list its name in the reader's `sections`.
 
 ## Rules that must always hold
 1. My data is never opened by a program that doesn't know a section necessary for reading it, and
@@ -9,7 +12,8 @@ None.
 2. An older program never loses or changes a section that it doesn't know.
 3. My data is never put through a lossy conversion when a lossless route exists.
 4. A failed conversion leaves my original intact, and gives back nothing half converted.
-5. What I wrap is what comes back, and damaged bytes are refused.
+5. What I wrap is what comes back, but for the sections that I'm told a limit left out, and damaged
+   bytes are refused.
 6. A program that can handle my data, directly or by its conversions, is never refused, and what it
    reads or drafts is always in a version that it declared. So is what it saves, unless it gives a
    target. But one that can rewrite my data only with loss has to say so.
@@ -21,6 +25,10 @@ None.
    it.
 10. What I save for a named version is in that version.
 11. A target gets round no rule about sections, loss or failed conversions.
+12. What I save with a limit is never larger than that limit.
+13. A limit never changes the payload, the version or a necessary section, and leaves nothing out of
+    a save that fits.
+14. Saving never changes the draft, so I can try again with another limit.
 
 ## Other rules
 - Converting in memory in order to read is a read, and wrapping the result again is a write. So an
@@ -57,3 +65,8 @@ None.
 - When no version suits an audience, the member that's named is the first that leaves none of the
   versions that the saver can reach, with or without loss. A member of another kind leaves none.
 - A member's refusal is its verdict on the finished envelope. Its own conversions aren't run.
+- A limit goes by the sections as the last step left them, so it may leave out one that a step added
+  or made ignorable. A section that a step removed isn't named as left out.
+- A section that a limit left out isn't put back, even if there's room for it once others have gone.
+- An undeclared section stops a save with a limit, even if it's ignorable and too large to fit.
+- A limit is any Int. Nothing fits a negative one, so that fails like any other that's too small.
