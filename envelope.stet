@@ -3,6 +3,7 @@
 //
 // `wrap` makes an envelope. To open one, declare a `Reader`, and call its `verdict`, `read`,
 // `draft` or `upgrade`. To save for other programs, give a `Target` to `upgrade_for` or `wrap_for`.
+// To make a draft fit a size limit, call its `wrap_within`.
 
 pub module
 
@@ -33,6 +34,8 @@ pub type Target = readers.Target
 pub type Member = readers.Member
 pub type NoSuitableVersion = readers.NoSuitableVersion
 pub type MemberWouldRefuse = readers.MemberWouldRefuse
+pub type Fitted = readers.Fitted
+pub type TooLarge = readers.TooLarge
 
 // Returns the bytes to save for a new payload. To change a saved one, use `Reader.draft`, which
 // keeps the sections that you don't know.

@@ -245,6 +245,13 @@ spec fn section_bytes(section: Section) -> List<u8> {
   [need_code(section.need)] + text_bytes(section.name) + sized_bytes(section.bytes)
 }
 
+// Returns how many bytes a section adds to an envelope: its need, and two sized fields.
+pub fn section_size(section: Section) -> Int {
+  claim result == section_bytes(section).size
+
+  1 + (8 + section.name.size) + (8 + section.bytes.size)
+}
+
 fn put_section(edit out: List<u8>, section: Section) {
   claim out == old out + section_bytes(section)
 

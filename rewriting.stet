@@ -3,7 +3,7 @@
 
 part of readers
 
-// An envelope that's open for rewriting. Change its `content`, and call `wrap` or `wrap_for`.
+// An envelope that's open for rewriting. Change its `content`, and call one of its `wrap` methods.
 pub type Draft {
   pub content: Content,
   pub readonly version: Version,

@@ -1,0 +1,96 @@
+import envelope {
+  Content, Draft, Fitted, Need, Reader, Section, TooLarge, UndeclaredSection, lossless, wrap,
+}
+import ./helpers { ignorable }
+
+const saver = Reader {
+  kind: "list",
+  versions: [3],
+  sections: ["undo", "thumb", "tags"],
+  read_only_sections: ["preview"],
+  conversions: [lossless(3, 2)],
+}
+
+fn sized(name: Str, size: Size, need: Need = :ignorable) -> Section {
+  Section { name, need, bytes: List.filled(size, u8('x')) }
+}
+
+const undo = sized("undo", 40)
+const thumb = sized("thumb", 100)
+const tags = sized("tags", 200, :for_writing)
+
+fn tea(sections: [Section]) -> List<u8> { wrap("list", 3, "tea", sections) }
+
+fn draft_of(sections: [Section]) -> Draft { saver.draft(tea(sections)) }
+
+test "a save that fits, even exactly, is the same as with no limit" {
+  draft = draft_of([undo, thumb, tags])
+  expect draft.wrap().size == 448
+  expect draft.wrap_within(each(448, 1_000_000, Int.max_value()))
+    == Fitted { bytes: draft.wrap(), left_out: [] }
+}
+
+test "the largest ignorable section goes first, and no more go than it takes" {
+  draft = draft_of([undo, thumb, tags])
+  one = draft.wrap_within(each(447, 326))
+  expect one == Fitted { bytes: tea([undo, tags]), left_out: ["thumb"] } and one.bytes.size == 326
+
+  two = draft.wrap_within(each(325, 265))
+  expect two == Fitted { bytes: tea([tags]), left_out: ["thumb", "undo"] } and two.bytes.size == 265
+}
+
+test "a save that can't fit says how small it could be, and leaves the draft as it was" {
+  draft = draft_of([undo, thumb, tags])
+  expect draft.wrap_within(264) fails TooLarge(why)
+    and "{why}" == "the envelope needs 265 bytes, and the limit is 264"
+
+  limit = each(0, -1, Int.min_value())
+  expect draft.wrap_within(limit) fails TooLarge(why) and why == TooLarge { needed: 265, limit }
+  expect draft.content == Content { payload: "tea", sections: [undo, thumb, tags] }
+  expect draft.wrap().size == 448
+}
+
+test "a name counts toward a section's size, and of two as large the later goes" {
+  tied = draft_of([sized("undo", 101), thumb, tags])
+  expect tied.wrap().size == 509 and tied.wrap_within(508).bytes.size == 387
+  expect tied.wrap_within(508).left_out == ["thumb"]
+
+  larger = draft_of([sized("undo", 102), thumb, tags]).wrap_within(509)
+  expect larger.bytes.size == 387 and larger.left_out == ["undo"]
+  expect draft_of([thumb, sized("undo", 101), tags]).wrap_within(508).left_out == ["undo"]
+}
+
+test "a name is measured in bytes, and not in characters" {
+  saved = tea([sized("éé", 0), sized("abc", 0)])
+  draft = Reader { ..saver, sections: ["éé", "abc"] }.draft(saved)
+  expect draft.wrap_within(saved.size - 1).left_out == ["éé"]
+}
+
+test "sections that share a name go one by one, each by its own need" {
+  var draft = draft_of([undo, thumb, tags])
+  draft.content.sections.push(sized("undo", 10))
+  expect draft.wrap().size == 479
+
+  fitted = draft.wrap_within(300)
+  expect fitted == Fitted { bytes: tea([tags, sized("undo", 10)]), left_out: ["thumb", "undo"] }
+  expect fitted.bytes.size == 296
+
+  needed = sized("undo", 50, each(Need.for_writing, Need.for_reading))
+  expect draft_of([undo, needed, undo]).wrap_within(tea([needed]).size)
+    == Fitted { bytes: tea([needed]), left_out: ["undo", "undo"] }
+}
+
+test "an unknown or read-only section is never left out, and keeps its place" {
+  other = sized(each("color", "preview"), 500)
+  draft = draft_of([thumb, other, undo, tags])
+  expect draft.wrap_within(draft.wrap().size - 1)
+    == Fitted { bytes: tea([other, undo, tags]), left_out: ["thumb"] }
+  expect draft.wrap_within(448) fails TooLarge { needed, limit: 448 }
+    and needed == tea([other, tags]).size
+}
+
+test "an undeclared section comes before the limit, and isn't left out" {
+  var draft = draft_of([tags])
+  draft.content.sections.push(ignorable("stray"))
+  expect draft.wrap_within(each(0, 265, 1000)) fails UndeclaredSection { name: "stray" }
+}
