@@ -3,7 +3,7 @@
 //
 // `wrap` makes an envelope. To open one, declare a `Reader`, and call its `verdict`, `read`,
 // `draft` or `upgrade`. To save for other programs, give a `Target` to `upgrade_for` or `wrap_for`.
-// To make a draft fit a size limit, call its `wrap_within`.
+// To make a draft fit a size limit, call its `wrap_within` or `wrap_for_within`.
 
 pub module
 

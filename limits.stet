@@ -20,6 +20,18 @@ pub fn Draft.wrap_within(self, limit: Int) -> Fitted fails UndeclaredSection | T
   fit(@wrap(), @known, limit)
 }
 
+// Saves as `wrap_for` does, and then makes what the steps left fit as `wrap_within` does.
+pub fn Draft.wrap_for_within<E>(
+  self,
+  target: Target,
+  limit: Int,
+  convert: fn(Conversion, edit Content) fails E = no_converter,
+  allow_loss: Bool = false,
+) -> Fitted
+    fails UndeclaredSection | Refusal | NoSuitableVersion | LossNotAllowed | MemberWouldRefuse | TooLarge | E {
+  fit(@wrap_for(target, convert, allow_loss), @known, limit)
+}
+
 // This works on the finished envelope. Taking sections out of the content instead would move the
 // rest into their places, and so past the unknown ones.
 fn fit(take whole: List<u8>, known: [Text], limit: Int) -> Fitted fails TooLarge {

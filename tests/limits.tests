@@ -1,7 +1,8 @@
 import envelope {
-  Content, Draft, Fitted, Need, Reader, Section, TooLarge, UndeclaredSection, lossless, wrap,
+  Content, Draft, Fitted, LossNotAllowed, MemberWouldRefuse, Need, NoConverter, NoSuitableVersion,
+  Reader, Refusal, Section, TooLarge, UndeclaredSection, lossless, lossy, wrap,
 }
-import ./helpers { ignorable }
+import ./helpers { Broken, broken_step, ignorable, mark_step, middle, oldest, reading, rewriting }
 
 const saver = Reader {
   kind: "list",
@@ -93,4 +94,67 @@ test "an undeclared section comes before the limit, and isn't left out" {
   var draft = draft_of([tags])
   draft.content.sections.push(ignorable("stray"))
   expect draft.wrap_within(each(0, 265, 1000)) fails UndeclaredSection { name: "stray" }
+}
+
+test "a save for a target is measured after its step, which is run once with every section" {
+  draft = draft_of([undo, thumb, tags])
+  var given = List<List<Section>>()
+  fitted = draft.wrap_for_within(:version(2), 448, (step, edit content) => {
+    given.push(content.sections)
+    mark_step(step, edit content)
+  })
+
+  expect fitted == Fitted { bytes: wrap("list", 2, "tea 3>2", [undo, tags]), left_out: ["thumb"] }
+  expect fitted.bytes.size == 330 and given == [[undo, thumb, tags]]
+  expect draft.version == 3
+    and draft.content == Content { payload: "tea", sections: [undo, thumb, tags] }
+  expect draft.wrap_for_within(:version(2), 452, mark_step)
+    == Fitted { bytes: draft.wrap_for(:version(2), mark_step), left_out: [] }
+}
+
+test "a section that a step removes isn't named" {
+  expect draft_of([undo, thumb, tags]).wrap_for_within(:version(2), 448, (step, edit content) => {
+    content.sections.retain(section => section.name != "thumb")
+    mark_step(step, edit content)
+  }) == Fitted { bytes: wrap("list", 2, "tea 3>2", [undo, tags]), left_out: [] }
+}
+
+test "a section goes by the need that the steps left it with" {
+  expect draft_of([undo, thumb, tags]).wrap_for_within(:version(2), 200, (_, edit content) => {
+    content.sections[1].need = :for_reading
+    content.sections[2].need = :ignorable
+  })
+    == Fitted {
+      bytes: wrap("list", 2, "tea", [sized("thumb", 100, :for_reading)]),
+      left_out: ["tags", "undo"],
+    }
+}
+
+test "every other failure of a save comes before its limit" {
+  draft = draft_of([undo, thumb, tags])
+  expect draft.wrap_for_within(:version(7), 0, mark_step) fails Refusal(why)
+    and "{why}" == "no conversions lead from version 3 to one that can be used"
+  expect draft.wrap_for_within(
+    :audience([rewriting(middle)]),
+    0,
+    mark_step,
+  ) fails MemberWouldRefuse(why)
+    and "{why}" == "member 0 would refuse it: the envelope needs the unknown section tags"
+  expect draft.wrap_for_within(:audience([reading(oldest)]), 0) fails NoSuitableVersion(_)
+  expect draft.wrap_for_within(:version(2), 0) fails NoConverter(_)
+  expect draft.wrap_for_within(:version(2), 0, broken_step) fails Broken(_)
+  expect draft.wrap_for_within(:version(2), 0, (_, edit content) => {
+    content.sections.push(ignorable("stray"))
+  }) fails UndeclaredSection { name: "stray" }
+
+  expect draft.wrap_for_within(:audience([reading(middle)]), 0, mark_step) fails TooLarge {
+    needed: 269,
+    limit: 0,
+  }
+}
+
+test "a limit gives no consent to a lossy step" {
+  draft = Reader { ..saver, conversions: [lossy(3, 2)] }.draft(tea([undo, thumb, tags]))
+  expect draft.wrap_for_within(:version(2), each(0, 448), broken_step) fails LossNotAllowed(_)
+  expect draft.wrap_for_within(:version(2), 448, mark_step, allow_loss: true).left_out == ["thumb"]
 }
