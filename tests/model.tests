@@ -1,9 +1,10 @@
-// Compares `read`, `draft`, `upgrade` and the saves for a target with a plain version that acts on
-// verdicts, for readers, envelopes, targets and converters that are drawn at random.
+// Compares `read`, `draft`, `upgrade` and the saves for a target or within a limit with a plain
+// version that acts on verdicts, for readers, envelopes, targets, limits and converters that are
+// drawn at random.
 
 import envelope {
   Content, Conversion, Header, LossNotAllowed, Member, MemberWouldRefuse, Need, NoSuitableVersion,
-  Purpose, Reader, Refusal, Section, Target, UndeclaredSection, Verdict,
+  Purpose, Reader, Refusal, Section, Target, TooLarge, UndeclaredSection, Verdict,
 }
 import random
 import ./helpers { Broken }
@@ -27,6 +28,7 @@ data Case {
   // What a draft is changed to before it's saved for the target, and that call's own consent.
   edited: Content,
   allow_loss_in_save: Bool,
+  limit: Int,
 }
 
 data Call { step: Conversion, given: Content }
@@ -41,6 +43,8 @@ type Outcome =
   | route(List<Conversion>)
   | unsuited(Int)
   | member_refuses(Int, Refusal)
+  | fitted(List<u8>, List<Text>)
+  | too_large(Int, Int)
 
 fn some_version(edit rng: random.Rng) -> u32 { u32(rng.below(version_count)) }
 
@@ -107,6 +111,8 @@ fn some_case(edit rng: random.Rng) -> Case {
     target: some_target(edit rng),
     edited: some_content(edit rng, reader),
     allow_loss_in_save: rng.below(2) == 0,
+    // These envelopes have at least 41 bytes, and about 20 more for each section.
+    limit: 30 + rng.below(100),
   }
 }
 
@@ -248,7 +254,44 @@ fn Case.model_save(self, start: u32, content: Content, edit calls: List<Call>) -
   outcome
 }
 
-type Job = read | draft | upgrade | ask_header | upgrade_for | ask_draft | wrap_for
+// Returns how a save should end with a limit, if it ends like this with none. It takes out one
+// section, saves again and measures.
+fn Case.model_fit(self, unlimited: Outcome) -> Outcome {
+  :written(whole) = unlimited else return unlimited
+  var header = envelope.inspect(whole), left_out = List<Text>()
+  viewer = Reader { kind: @kind, versions: [header.version], sections: names }
+  payload = viewer.read(whole).content.payload
+  loop {
+    bytes = envelope.wrap(@kind, header.version, payload, header.sections)
+    if bytes.size <= @limit { return :fitted(bytes, left_out) }
+    at = @next_to_go(header.sections) else return :too_large(bytes.size, @limit)
+    left_out.push(header.sections.remove(at).name)
+  }
+}
+
+fn Case.next_to_go(self, sections: [Section]) -> Int? {
+  var chosen: Int? = none, largest = 0
+  for at, section in sections {
+    size = section.name.bytes.size + section.bytes.size
+    if section.need == :ignorable and @reader.sections.has(section.name) and size >= largest {
+      chosen = at
+      largest = size
+    }
+  }
+
+  chosen
+}
+
+type Job =
+  | read
+  | draft
+  | upgrade
+  | ask_header
+  | upgrade_for
+  | ask_draft
+  | wrap_for
+  | wrap_within
+  | wrap_for_within
 
 fn Case.model(self, job: Job) -> (Outcome, List<Call>) {
   var calls = List<Call>()
@@ -258,13 +301,14 @@ fn Case.model(self, job: Job) -> (Outcome, List<Call>) {
     :upgrade => @model_wrap(@model_open(:rewriting, edit calls))
     :ask_header => @model_ask(@version)
     :upgrade_for => @model_save(@version, @saved_content(:rewriting), edit calls)
-    :ask_draft | :wrap_for => {
+    :ask_draft | :wrap_for | :wrap_within | :wrap_for_within => {
       opening = @model_open(:rewriting, edit calls)
       :opened(version, _, _) = opening else return (opening, calls)
-      if job == :ask_draft {
-        @model_ask(version)
-      } else {
-        @model_save(version, @edited, edit calls)
+      match job {
+        :ask_draft => @model_ask(version)
+        :wrap_for => @model_save(version, @edited, edit calls)
+        :wrap_within => @model_fit(@model_wrap(:opened(version, [], @edited)))
+        else => @model_fit(@model_save(version, @edited, edit calls))
       }
     }
   }
@@ -321,6 +365,20 @@ fn Case.run(self, job: Job) -> (Outcome, List<Call>) {
           )
         )
       }
+      :wrap_within => {
+        got = @edited_draft(edit calls).wrap_within(@limit)
+        :fitted(got.bytes, got.left_out)
+      }
+      :wrap_for_within => {
+        draft = @edited_draft(edit calls)
+        got = draft.wrap_for_within(
+          @target,
+          @limit,
+          (step, edit it) => @convert(step, edit it, edit calls),
+          @allow_loss_in_save,
+        )
+        :fitted(got.bytes, got.left_out)
+      }
     }
   } catch problem {
     match problem {
@@ -330,6 +388,7 @@ fn Case.run(self, job: Job) -> (Outcome, List<Call>) {
       UndeclaredSection(stray) => :undeclared(stray.name)
       NoSuitableVersion(why) => :unsuited(why.member)
       MemberWouldRefuse(why) => :member_refuses(why.member, why.refusal)
+      TooLarge(why) => :too_large(why.needed, why.limit)
       envelope.Invalid(why) => panic("a sound envelope was refused: {why}")
     }
   }
@@ -370,4 +429,30 @@ test "the drawn saves for a target end in every way" {
   expect runs.any(run => run.0 is :member_refuses(1, _) and not run.1.is_empty())
   expect runs.any(run => run.0 is :written(_) and run.1.is_empty())
   expect runs.any(run => run.0 is :written(_) and run.1.size > 1)
+}
+
+// Few of the drawn saves leave out several sections, so these have many, and meet every limit.
+test "a crowded draft is fitted to each limit as the plain version does" (seed: u64) {
+  var rng = random.new(seed)
+  var case = some_case(edit rng)
+  case.kind = "note"
+  case.version = case.reader.versions[0]
+  case.sections =
+    some_sections(edit rng, names).map(section => Section { ..section, need: :ignorable })
+  case.edited.sections =
+    List.filled_by(5, _ => some_sections(edit rng, case.reader.sections)).join([])
+  for limit in 0..=case.reader.draft(case.saved()).wrap().size + 25 * case.edited.sections.size {
+    case.limit = limit
+    expect case.run(:wrap_within) == case.model(:wrap_within)
+  }
+}
+
+test "the drawn saves within a limit end in every way" {
+  var rng = random.new(1)
+  job = each(Job.wrap_within, Job.wrap_for_within)
+  runs = List.filled_by(2000, _ => some_case(edit rng).model(job))
+  expect runs.any(run => run.0 is :undeclared(_))
+  expect runs.any(run => run.0 is :too_large(_, _))
+  expect runs.any(run => run.0 is :fitted(_, left_out) and left_out.is_empty())
+  expect runs.any(run => run.0 is :fitted(_, left_out) and left_out.size > 1)
 }
