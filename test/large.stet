@@ -147,6 +147,31 @@ fn saves_large_draft(size: Size, count: Size) -> Bool {
     == envelope.wrap("blob", 0, payload, sections)
 }
 
+// The sections have mixed sizes and many ties, and each is followed by one that has to be carried.
+fn leaves_out_many_sections(size: Size, count: Size) -> Bool {
+  var reader = downgrader(1), sections = List<Section>(), carried = List<Section>()
+  for i in 0..count {
+    name = "s{i.zero_pad(7)}"
+    other = Section { name: "other {i}", need: :ignorable }
+    reader.sections.push(name)
+    sections.extend([Section { name, need: :ignorable, bytes: List.filled(i % 10, u8(0)) }, other])
+    carried.push(other)
+  }
+
+  var names = List<Text>()
+  for bytes in reverse 0..10 {
+    for i in reverse 0..count {
+      if i % 10 == bytes { names.push(reader.sections[i]) }
+    }
+  }
+
+  payload = List.filled(size, u8(7))
+  draft = reader.draft(envelope.wrap("blob", 1, payload, sections))
+  smallest = envelope.wrap("blob", 1, payload, carried)
+  draft.wrap_within(smallest.size) == envelope.Fitted { bytes: smallest, left_out: names }
+    and draft.wrap_for_within(:version(0), smallest.size, (_, edit _) => {}).left_out == names
+}
+
 fn main() {
   check("a payload of 256 MiB", () => upgrades_large_payload(256 << 20))
   check("a million sections", () => carries_many_sections(1_000_000))
@@ -158,4 +183,5 @@ fn main() {
   check("a hundred members of ten thousand conversions", () => saves_for_audience(100, 10_000))
   check("a million members", () => names_last_of_many_members(1_000_000, 1_000_000))
   check("a large draft for a hundred members", () => saves_large_draft(256 << 20, 1_000_000))
+  check("a million sections left out, twice", () => leaves_out_many_sections(256 << 20, 1_000_000))
 }
