@@ -112,6 +112,24 @@ pub proof fn reads_back(header: Header, payload: List<u8>) {
   claim decode(encode(header, payload)) == Decoded { header, payload }
 }
 
+// An envelope's size is what it would be with no sections, and what each of them adds.
+pub proof fn sections_add_to_size(header: Header, payload: [u8]) {
+  claim envelope_bytes(header, payload).size
+    == envelope_bytes(Header { ..header, sections: [] }, payload).size + total_size(header.sections)
+
+  sections_have_total_size(header.sections)
+}
+
+pub spec fn total_size(sections: [Section]) -> Int {
+  claim result >= 0
+
+  sections.sum(section => section_bytes(section).size)
+}
+
+proof fn sections_have_total_size(sections: [Section]) {
+  claim sections.flat_map(section_bytes).size == total_size(sections)
+}
+
 // If any one byte of a sound envelope is changed, it's refused.
 pub proof fn a_changed_byte_is_refused(saved: [u8], damaged: [u8], at: Size, byte: u8) {
   require at < saved.size and byte != saved[at] and damaged == saved.with_item_at(at, byte)

@@ -14,9 +14,71 @@ TooLarge is Shown {
   }
 }
 
+// The sections that no limit may leave out: the necessary ones, and those that aren't `known`.
+pub spec fn fixed_of(sections: [Section], known: [Text]) -> [Section] {
+  sections.filter(section => is_fixed(section, known))
+}
+
+spec fn is_fixed(section: Section, known: [Text]) -> Bool {
+  section.need != :ignorable or not known.has(section.name)
+}
+
+// The sections that are marked as staying, in their order.
+spec fn staying(sections: [Section], stays: [Bool]) -> [Section] {
+  last = sections.last() else return []
+  at = sections.size - 1
+  staying(sections[..at], stays) + if stays.get(at) == true { [last] } else { [] }
+}
+
+// Whether the envelopes are the same, except that `after` may lack sections which aren't fixed.
+pub spec fn is_trimmed(after: format.Decoded, before: format.Decoded, known: [Text]) -> Bool {
+  after.payload == before.payload
+    and after.header.kind == before.header.kind
+    and after.header.version == before.header.version
+    and fixed_of(after.header.sections, known) == fixed_of(before.header.sections, known)
+    and any stays: List<Bool> {
+      after.header.sections == staying(before.header.sections, stays)
+    }
+}
+
+// The size that the envelope would have with just its fixed sections.
+pub spec fn least_size(found: format.Decoded, known: [Text]) -> Int {
+  format.envelope_bytes(Header { ..found.header, sections: [] }, found.payload).size
+    + format.total_size(fixed_of(found.header.sections, known))
+}
+
+// Whether this is within the limit, and is the `whole` save, trimmed only if that's over it.
+pub spec fn is_fitted(fitted: Fitted, whole: [u8], known: [Text], limit: Int) -> Bool {
+  fitted.bytes.size <= limit
+    and (whole.size > limit or (fitted.bytes == whole and fitted.left_out.is_empty()))
+    and format.decode(whole) returns before
+    and format.decode(fitted.bytes) returns after
+    and is_trimmed(after, before, known)
+}
+
+// Whether the `whole` save is over the limit, and would be with just its fixed sections too.
+pub spec fn is_too_large(why: TooLarge, whole: [u8], known: [Text], limit: Int) -> Bool {
+  format.decode(whole) returns found
+    and why.limit == limit
+    and why.needed == least_size(found, known)
+    and limit < why.needed <= whole.size
+}
+
 // Saves as `wrap` does, in at most `limit` bytes. Until it fits, the largest ignorable section that
 // the reader can write is left out, or the later of two as large. The draft keeps them all.
 pub fn Draft.wrap_within(self, limit: Int) -> Fitted fails UndeclaredSection | TooLarge {
+  claim never panics
+  claim terminates
+  claim if succeeds {
+    @wrap() returns whole and is_fitted(result, whole, @known, limit)
+  }
+
+  claim if fails TooLarge(why) {
+    @wrap() returns whole and is_too_large(why, whole, @known, limit)
+  }
+
+  claim if fails UndeclaredSection(stray) { @wrap() fails problem and problem == stray }
+
   fit(@wrap(), @known, limit)
 }
 
@@ -35,28 +97,55 @@ pub fn Draft.wrap_for_within<E>(
 // This works on the finished envelope. Taking sections out of the content instead would move the
 // rest into their places, and so past the unknown ones.
 fn fit(take whole: List<u8>, known: [Text], limit: Int) -> Fitted fails TooLarge {
+  proved require format.decode(whole) succeeds
+  claim never panics
+  claim terminates
+  claim if succeeds { is_fitted(result, old whole, known, limit) }
+  claim if fails TooLarge(why) { is_too_large(why, old whole, known, limit) }
+
+  spec before = format.decode(whole)
+  proof format.sections_add_to_size(before.header, before.payload)
+  spec all = List.filled(before.header.sections.size, true)
+  proof all_stay(before.header.sections, all)
+  proof fixed_sections_stay(before.header.sections, all, known)
   if whole.size <= limit { return Fitted { bytes: whole, left_out: [] } }
 
   found = format.decode(whole) catch _ { panic("what was just wrapped is sound") }
   sections = found.header.sections
   var size: Int = whole.size, stays = List.filled(sections.size, true), left_out = List<Text>()
-  for at in leaving_order(sections, known) {
+  spec bare = whole.size - format.total_size(sections)
+  order = leaving_order(sections, known)
+  for turn, at in order {
+    invariant stays.size == sections.size
+    invariant every i in 0..stays.size { stays[i] == not order[..turn].has(i) }
+    invariant size == bare + format.total_size(staying(sections, stays))
+
     if size <= limit { break }
+    proof one_goes(sections, stays, at)
     size -= format.section_size(sections[at])
     stays[at] = false
     left_out.push(sections[at].name)
   }
 
+  proof fixed_sections_stay(sections, stays, known)
   if size > limit { fail TooLarge { needed: size, limit } }
   header = Header { ..found.header, sections: selected(sections, stays) }
+  proof format.sections_add_to_size(header, before.payload)
   Fitted { bytes: format.encode(header, found.payload), left_out }
 }
 
 // Returns the positions of the sections that may be left out, starting with the first to go.
 fn leaving_order(sections: [Section], known: [Text]) -> List<Size> {
+  claim every at in result { at < sections.size }
+  claim every at, section in sections { result.has(at) == not is_fixed(section, known) }
+  claim result.all_distinct(at => at)
+
   names = Set.of(known)
   var order = List<Size>()
   for at, section in reverse sections {
+    invariant order.all_distinct(each => each)
+      and every each in order { at <= each < sections.size }
+
     // An ignorable section that the reader can't write is another program's, and has to be carried.
     if section.need == :ignorable and names.has(section.name) { order.push(at) }
   }
@@ -67,8 +156,13 @@ fn leaving_order(sections: [Section], known: [Text]) -> List<Size> {
 }
 
 fn selected(sections: [Section], stays: [Bool]) -> List<Section> {
+  proved require stays.size == sections.size
+  claim result == staying(sections, stays)
+
   var kept = List<Section>()
   for at, section in sections {
+    invariant kept == staying(sections[..at], stays)
+
     if stays[at] { kept.push(section) }
   }
 

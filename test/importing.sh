@@ -50,6 +50,9 @@ expect_call 'notes.upgrade_for(saved, :audience([]), convert).size' 44
 expect_call 'notes.draft(saved).route_for(:audience([])).steps.size' 0
 expect_call 'notes.draft(saved).wrap_for(:version(1)).size' 44
 expect_call 'notes.draft(saved).wrap_for(:version(1), convert, allow_loss: true).size' 44
+expect_call 'notes.draft(saved).wrap_within(44).bytes.size' 44
+expect_call 'notes.draft(saved).wrap_for_within(:version(1), 44).bytes.size' 44
+expect_call 'notes.draft(saved).wrap_for_within(:version(1), 44, convert, true).left_out.size' 0
 
 # Callers copy the examples in README.md.
 sed -n '/^```stet$/,/^```$/p' "$package/README.md" | grep -v '^```' >src/main.stet

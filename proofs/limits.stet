@@ -1,0 +1,36 @@
+// What leaving out sections does to an envelope's size, and to the sections that have to stay.
+
+part of readers
+
+proof fn all_stay(sections: [Section], stays: [Bool]) {
+  require sections.size <= stays.size and every is_staying in stays { is_staying }
+
+  claim staying(sections, stays) == sections
+
+  if sections.size > 0 { all_stay(sections[..sections.size - 1], stays) }
+}
+
+proof fn one_goes(sections: [Section], stays: [Bool], at: Size) {
+  require at < stays.size and stays[at]
+
+  claim format.total_size(staying(sections, stays.with_item_at(at, false)))
+    == format.total_size(staying(sections, stays))
+      - if at < sections.size { format.total_size([sections[at]]) } else { 0 }
+
+  if sections.size > 0 { one_goes(sections[..sections.size - 1], stays, at) }
+}
+
+proof fn fixed_sections_stay(sections: [Section], stays: [Bool], known: [Text]) {
+  require sections.size <= stays.size
+  require every at, section in sections { stays[at] or not is_fixed(section, known) }
+
+  claim fixed_of(staying(sections, stays), known) == fixed_of(sections, known)
+  claim format.total_size(fixed_of(sections, known)) <= format.total_size(staying(sections, stays))
+  claim if every at, section in sections { stays[at] == is_fixed(section, known) } {
+    staying(sections, stays) == fixed_of(sections, known)
+  }
+
+  if sections.size > 0 {
+    fixed_sections_stay(sections[..sections.size - 1], stays, known)
+  }
+}
