@@ -91,7 +91,23 @@ pub fn Draft.wrap_for_within<E>(
   allow_loss: Bool = false,
 ) -> Fitted
     fails UndeclaredSection | Refusal | NoSuitableVersion | LossNotAllowed | MemberWouldRefuse | TooLarge | E {
-  fit(@wrap_for(target, convert, allow_loss), @known, limit)
+  claim if succeeds { result.bytes.size <= limit }
+  claim if succeeds and target is :version(named) {
+    format.decode(result.bytes).header.version == named
+  }
+
+  // The members judged the whole envelope, and can use it as well without some of its sections.
+  claim if succeeds and target is :audience(members) {
+    format.decode(result.bytes) returns after and every member in members {
+      is_lossless_use(member.reader.verdict(after.header, member.purpose))
+    }
+  }
+
+  whole = @wrap_for(target, convert, allow_loss)
+  spec before = format.decode(whole)
+  fitted = fit(whole, @known, limit)
+  proof trimming_serves_target(target, format.decode(fitted.bytes), before, @known)
+  fitted
 }
 
 // This works on the finished envelope. Taking sections out of the content instead would move the

@@ -1,12 +1,12 @@
 // This file is only here for its proofs. A function that takes a closure is proved for the closures
 // that it's given, so these pass one that may do anything at all to the content, or fail.
 
-part proved_targets
+part proved_targets, proved_limits
 
 import ./envelope
 import ./format { Invalid, Section, Version }
 import ./readers {
-  Content, Draft, LossNotAllowed, MemberWouldRefuse, NoConverter, NoSuitableVersion, Opened,
+  Content, Draft, Fitted, LossNotAllowed, MemberWouldRefuse, NoConverter, NoSuitableVersion, Opened,
   Purpose, Reader, Refusal, Target, UndeclaredSection, Verdict, known_of,
 }
 import ./routes { Conversion, Route }

@@ -189,6 +189,7 @@ pub fn Draft.wrap_for<E>(
 
   claim if succeeds {
     format.decode(result) returns after
+      and target.is_served_by(after.header)
       and after.header.kind == @original.kind
       and after.header.version == routes.end_of(@route_for(target).steps, @version)
       and unknown_of(after.header.sections, @known) == unknown_of(@original.sections, @known)

@@ -34,3 +34,24 @@ proof fn fixed_sections_stay(sections: [Section], stays: [Bool], known: [Text]) 
     fixed_sections_stay(sections[..sections.size - 1], stays, known)
   }
 }
+
+proof fn trimming_serves_target(
+  target: Target,
+  after: format.Decoded,
+  before: format.Decoded,
+  known: [Text],
+) {
+  require target.is_served_by(before.header) and is_trimmed(after, before, known)
+
+  claim if target is :audience(members) {
+    every member in members {
+      is_lossless_use(member.reader.verdict(after.header, member.purpose))
+    }
+  }
+
+  prove every section in after.header.sections {
+    section.need == :ignorable or before.header.sections.has(section)
+  }
+
+  prove target.is_served_by(after.header)
+}
