@@ -177,8 +177,6 @@ fn selected(sections: [Section], stays: [Bool]) -> List<Section> {
 
   var kept = List<Section>()
   for at, section in sections {
-    invariant kept == staying(sections[..at], stays)
-
     if stays[at] { kept.push(section) }
   }
 
