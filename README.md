@@ -56,6 +56,8 @@ leave half of one.
 | `draft.wrap_for(target, convert, allow_loss: false)` | Returns the draft's bytes in a version that meets the target. |
 | `reader.upgrade_for(saved, target, convert, allow_loss: false)` | Returns the envelope in a version that meets the target. |
 | `draft.route_for(target)`, `reader.route_for(header, target)` | Returns the route that those would take. |
+| `draft.wrap_within(limit)` | Returns at most `limit` bytes, and the names of the sections that were left out to fit. |
+| `draft.wrap_for_within(target, limit, convert, allow_loss: false)` | The same for a target. |
 
 `read` and `draft` don't need a `convert` if the reader has no conversions. A call fails with
 `Invalid` for bad bytes, a `Refusal` where the verdict is one, or whatever your `convert` failed with.
@@ -131,6 +133,35 @@ To ask first, call `route_for`. It returns the route, which may be empty, or fai
 `Refusal` or `NoSuitableVersion`. It runs no step, needs no consent, and judges neither the members'
 sections nor a draft's content.
 
+## Fitting a size limit
+
+`wrap_within` and `wrap_for_within` save a draft as `wrap` and `wrap_for` do, but take a `limit`: the
+most bytes that the whole envelope may have. They return a `Fitted`, with the `bytes` to save and the
+names of the sections that were `left_out`, in the order that they went.
+
+```stet
+// A limit can only leave out a section that the reader lists.
+const synced = Reader { ..notes, sections: ["thumb", "undo"] }
+
+fn fit_slot(saved: [u8]) -> List<u8> {
+  fitted = synced.draft(saved, convert).wrap_within(4096)
+  for name in fitted.left_out { Console.print("there was no room for {name}") }
+  fitted.bytes
+}
+```
+
+The size is that of the finished envelope, after any steps, and plays no part in choosing the route.
+If it fits, even exactly, you get the same bytes as with no limit. If not, ignorable sections are left
+out one at a time until it does. The largest goes first, counting its name's bytes and its own, and
+of two as large, the later. Sections that share a name go one by one. The rest are unchanged and in
+the same order. This needs no `allow_loss`, and the draft keeps every section, so you can try again.
+
+Only a section that's in the reader's `sections` can be left out. An unknown or read-only one is
+another program's, so it's carried forward even if it's ignorable, and counts toward the size.
+
+If the envelope can't be made to fit, the save fails with `TooLarge { needed, limit }`, where `needed`
+is the smallest size that it could have had. Every other failure comes before that one.
+
 ## The layout
 
 Numbers are unsigned and big-endian. A *sized* field is an 8-byte count, and then that many bytes.
@@ -150,12 +181,14 @@ upgrade holds the payload three times: the original, the converted copy and the 
 section's bytes up to five times, so put bulk in the payload. The sections are checked again after
 each step of a route, which also takes a pass over the names that the reader lists. A draft keeps a
 copy of its reader's conversions, and `wrap_for` converts a copy of its content. Each member of an
-audience takes a pass over the finished envelope's sections.
+audience takes a pass over the finished envelope's sections. A save with a limit first makes the
+whole envelope, and if that's too large, reads it back and writes the smaller one.
 
 ## What's proved
 
 The numbers are those of the rules in NOTES.md. A read-only section counts as known for reading, and
-as unknown for rewriting or upgrading. Rules 1 to 8 are given for calls with no target.
+as unknown for rewriting or upgrading. Rules 1 to 8 are given for calls with no target, and
+1 to 11 for those with no limit.
 
 1. `read`, `draft` and `upgrade` never return a payload, or pass it to `convert`, if it's of another
    kind or has an unknown section that guards that use, whether it was saved or a step added it.
@@ -204,15 +237,24 @@ as unknown for rewriting or upgrading. Rules 1 to 8 are given for calls with no 
       after all the steps, and names the first member that a section bars, and such a section.
     - If the saver may rewrite an envelope that meets the target already, and no member would refuse
       it, `upgrade_for` returns the same bytes.
+12. What `wrap_within` and `wrap_for_within` return is never larger than the limit.
+13. They save once, as `wrap` or `wrap_for` does, and then fit that envelope.
+    - If it's within the limit, they return the same bytes and no names.
+    - Otherwise they keep its kind, version and payload, and every section that's necessary, unknown
+      or read-only. The sections that stay are unchanged and in order. So 2 and 8 hold of other
+      programs' sections, and 9 and 10 hold too.
+    - Once there's such an envelope, they fail just when it would be over the limit with only those
+      sections. `TooLarge` holds that size and the limit.
+14. A save only borrows the draft, so it can't change it.
 
-No bytes, reader or target can make any call in the table of calls, or `draft.wrap`, panic or run
+No bytes, reader, target or limit can make any call in the table of calls, or `draft.wrap`, panic or run
 forever.
 
 ### Where the proofs stop
 
-- The rules about `convert` are proved in proved.stet and proved_targets.stet, for a converter that
-  may change the content in any way, or fail. Nothing checks that yours is right, that it returns
-  without a panic, or that a step which you call `lossless` loses nothing.
+- The rules about `convert` are proved in proved.stet and the proved_*.stet files, for a converter
+  that may change the content in any way, or fail. Nothing checks that yours is right, that it
+  returns without a panic, or that a step which you call `lossless` loses nothing.
 - A member is judged by the `Reader` that you give for it. Its own conversions aren't run, so they
   may still fail on what you save.
 - `envelope.wrap` knows no reader. Nothing stops a program from passing it what `read` returned, and
@@ -227,14 +269,16 @@ forever.
 - That the bytes are laid out as above, against an envelope that was worked by hand.
 - How ties between routes are broken, against a search of every route.
 - Where a reader's sections go among the unknown ones once they've been edited or converted.
-  tests/model.tests compares that, and all of `read`, `draft`, `upgrade`, `route_for`, `wrap_for`
-  and `upgrade_for`, with a plain version.
+  tests/model.tests compares that, and all of `read`, `draft`, `upgrade`, `route_for`, `wrap_for`,
+  `upgrade_for`, `wrap_within` and `wrap_for_within`, with a plain version.
+- Which of the reader's ignorable sections a limit leaves out, that no more go than it takes, and
+  the names in `left_out`.
 - The whole order of a save's failures, which section a member's refusal names if several bar it,
   and that `wrap_for` fails with `NoConverter` if it needs a `convert` and has none.
 - That `allow_loss` is false if it's left out.
 - The words of each failure.
 - Size and speed: test/large.stet runs a 256 MiB payload, a million sections that are known,
-  read-only or unknown, a million conversions, a million members, and a hundred members with ten
-  thousand conversions each.
+  read-only or unknown, a million conversions, a million members, a hundred members with ten
+  thousand conversions each, and a save that leaves out a million sections.
 - That another project can add the package, make each call, run the first example above and compile
-  the second, in test/importing.sh.
+  the others, in test/importing.sh.
