@@ -187,8 +187,8 @@ whole envelope, and if that's too large, reads it back and writes the smaller on
 ## What's proved
 
 The numbers are those of the rules in NOTES.md. A read-only section counts as known for reading, and
-as unknown for rewriting or upgrading. Rules 1 to 8 are given for calls with no target, and
-1 to 11 for those with no limit.
+as unknown for rewriting or upgrading. Rules 1 to 8 are about calls with no target and no limit,
+9 to 11 about those with just a target, and 12 and 13 about those with a limit.
 
 1. `read`, `draft` and `upgrade` never return a payload, or pass it to `convert`, if it's of another
    kind or has an unknown section that guards that use, whether it was saved or a step added it.
@@ -238,13 +238,14 @@ as unknown for rewriting or upgrading. Rules 1 to 8 are given for calls with no 
     - If the saver may rewrite an envelope that meets the target already, and no member would refuse
       it, `upgrade_for` returns the same bytes.
 12. What `wrap_within` and `wrap_for_within` return is never larger than the limit.
-13. They save once, as `wrap` or `wrap_for` does, and then fit that envelope.
-    - If it's within the limit, they return the same bytes and no names.
-    - Otherwise they keep its kind, version and payload, and every section that's necessary, unknown
-      or read-only. The sections that stay are unchanged and in order. So 2 and 8 hold of other
-      programs' sections, and 9 and 10 hold too.
-    - Once there's such an envelope, they fail just when it would be over the limit with only those
-      sections. `TooLarge` holds that size and the limit.
+13. They make the whole envelope once, by `wrap` or `wrap_for`, and then fit it to the limit.
+    - If it's within the limit, they return the same bytes, and `left_out` is empty.
+    - If it isn't, they leave out only ignorable sections that are in the reader's `sections`. The
+      kind, the version and the payload are kept, and the other sections are unchanged and in order.
+    - They fail with `TooLarge` just when it would be over the limit even without all the sections
+      that may go. The failure holds that size and the limit.
+    - What `wrap_for_within` saves still meets its target, as in 9 and 10. That it runs your steps
+      just as `wrap_for` would, once each, and passes their failures on, is only tested.
 14. A save only borrows the draft, so it can't change it.
 
 No bytes, reader, target or limit can make any call in the table of calls, or `draft.wrap`, panic or run
@@ -255,6 +256,9 @@ forever.
 - The rules about `convert` are proved in proved.stet and the proved_*.stet files, for a converter
   that may change the content in any way, or fail. Nothing checks that yours is right, that it
   returns without a panic, or that a step which you call `lossless` loses nothing.
+- What's said of failures holds if `convert` fails with a type of your own. If it passes on one of
+  this package's failures, such as from opening an envelope inside the payload, a sound envelope
+  may seem to be `:not_an_envelope` or refused. So catch those inside `convert`.
 - A member is judged by the `Reader` that you give for it. Its own conversions aren't run, so they
   may still fail on what you save.
 - `envelope.wrap` knows no reader. Nothing stops a program from passing it what `read` returned, and
