@@ -1,0 +1,130 @@
+import envelope {
+  Content, Conversion, Need, Reader, Refusal, Section, UndeclaredSection, lossless, wrap,
+}
+import ./helpers { broken_step, ignorable }
+
+const weigher = Reader {
+  kind: "note",
+  versions: [2],
+  sections: ["title"],
+  read_only_sections: ["unit"],
+  conversions: [lossless(1, 2), lossless(2, 1)],
+}
+
+const kilograms = ignorable("unit", " kg")
+const color = ignorable("color")
+
+fn add_unit(_step: Conversion, edit content: Content) {
+  content.payload = concat([content.payload, content.section("unit") else " g"])
+}
+
+test "a draft and an upgrade give the payload that reading gives" {
+  (reader, payload) =
+    each((weigher, "tea 2 kg"), (Reader { ..weigher, read_only_sections: [] }, "tea 2 g"))
+  saved = wrap("note", 1, "tea 2", [kilograms])
+  expect reader.read(saved, add_unit).content.payload == payload.bytes
+
+  draft = reader.draft(saved, add_unit)
+  expect draft.content == Content { payload: payload.bytes }
+
+  upgraded = wrap("note", 2, payload, [kilograms])
+  expect draft.wrap() == upgraded
+  expect reader.upgrade(saved, add_unit) == upgraded
+  expect reader.upgrade_for(saved, :version(2), add_unit) == upgraded
+}
+
+test "the step of a save gets the sections as if the draft had been saved and read" {
+  var draft = weigher.draft(wrap("note", 2, "tea 2", [kilograms, color, ignorable("title", "a")]))
+  draft.content.sections[0].bytes = "b"
+  title = ignorable("title", "b")
+
+  var given = List<List<Section>>()
+  saved = draft.wrap_for(:version(1), (step, edit content) => {
+    given.push(content.sections)
+    add_unit(step, edit content)
+  })
+
+  expect given == [[kilograms, title]]
+  expect saved == wrap("note", 1, "tea 2 kg", [kilograms, color, title])
+  expect draft.wrap_for_within(:version(1), 1000, add_unit).bytes == saved
+  expect draft.content == Content { payload: "tea 2", sections: [title] }
+}
+
+fn add_unit_and_leave(step: Conversion, edit content: Content, sections: [Section]) {
+  add_unit(step, edit content)
+  content.sections = sections
+}
+
+test "a step that removes, changes or adds a read-only section is only good for reading" {
+  saved = wrap("note", 1, "tea 2", [kilograms])
+  left = each<List<Section>>([], [ignorable("unit", " lb")], [kilograms, kilograms])
+  opened = weigher.read(saved, (step, edit it) => add_unit_and_leave(step, edit it, left))
+  expect opened.content == Content { payload: "tea 2 kg", sections: left }
+
+  expect weigher.draft(saved, (step, edit it) => {
+    add_unit_and_leave(step, edit it, left)
+  }) fails UndeclaredSection(why) and "{why}" == "the reader doesn't declare the section unit"
+
+  expect weigher.upgrade(saved, (step, edit it) => {
+    add_unit_and_leave(step, edit it, left)
+  }) fails UndeclaredSection { name: "unit" }
+
+  expect weigher.upgrade_for(saved, :version(2), (step, edit it) => {
+    add_unit_and_leave(step, edit it, left)
+  }) fails UndeclaredSection { name: "unit" }
+
+  expect weigher.draft(saved, add_unit).wrap_for(:version(1), (step, edit it) => {
+    add_unit_and_leave(step, edit it, left)
+  }) fails UndeclaredSection { name: "unit" }
+}
+
+test "a necessary read-only section stops a rewrite before any step" {
+  saved = wrap("note", 1, "tea 2", [Section { ..kilograms, need: :for_writing }])
+  expect weigher.read(saved, add_unit).content.payload == "tea 2 kg"
+  expect weigher.draft(saved, broken_step) fails Refusal(why)
+    and "{why}" == "the envelope needs the unknown section unit"
+  expect weigher.upgrade(saved, broken_step) fails Refusal.unknown_section("unit")
+  expect weigher.upgrade_for(saved, :version(2), broken_step) fails Refusal.unknown_section("unit")
+}
+
+test "the failure names a section that the step disturbed, and not one that just moved up" {
+  reader = Reader { ..weigher, read_only_sections: ["a", "b", "c"] }
+  (a, b, c) = (ignorable("a"), ignorable("b"), ignorable("c"))
+  (left, expected) = each<(List<Section>, Str)>(
+    ([b], "a"),
+    ([a], "b"),
+    ([c, a, b], "c"),
+    ([b, a, b], "b"),
+    ([a, b, c], "c"),
+    ([a, ignorable("b", "new")], "b"),
+    ([b, a], "a"),
+  )
+
+  expect reader.draft(wrap("note", 1, "", [a, b]), (_, edit content) => {
+    content.sections = left
+  }) fails UndeclaredSection { name } and name == expected
+}
+
+test "a step may move its own sections past a read-only one, which is saved in its place" {
+  sections = [kilograms, ignorable("title")]
+  expect weigher.upgrade(wrap("note", 1, "", sections), (_, edit it) => it.sections.reverse())
+    == wrap("note", 2, "", sections)
+}
+
+// It reaches version 2 in two steps.
+const older_weigher = Reader { ..weigher, conversions: [lossless(0, 1), lossless(1, 2)] }
+
+test "a read-only section that one step changes can be put back by the last" {
+  saved = wrap("note", 0, "tea 2", [kilograms])
+  expect older_weigher.upgrade(saved, (step, edit it) => {
+    add_unit_and_leave(step, edit it, if step.to == 1 { [] } else { [kilograms] })
+  }) == wrap("note", 2, "tea 2 kg g", [kilograms])
+}
+
+test "no step of a rewrite follows one that made a read-only section necessary" {
+  need = each(Need.for_writing, Need.for_reading)
+  expect older_weigher.upgrade(wrap("note", 0, "tea 2", [kilograms]), (step, edit content) => {
+    if step.to == 2 { broken_step(step, edit content) }
+    content.sections[0].need = need
+  }) fails UndeclaredSection { name: "unit" }
+}
