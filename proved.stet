@@ -20,22 +20,40 @@ pub port Converter {
 }
 
 // Whether this is what the last conversion left, or else, if none has run, the envelope's payload
-// and all the sections that the reader knows for this purpose.
-spec fn is_latest(
+// and all the sections that the reader can read. It's the same whatever the call is for, so no step
+// can tell a rewrite from a read.
+spec fn is_latest(content: Content, reader: Reader, found: format.Decoded) -> Bool {
+  if Converter.convert called {
+    last Converter.convert(_, left) returned _
+      and left.payload == content.payload
+      and left.sections == content.sections
+  } else {
+    content.payload == found.payload
+      and content.sections == known_of(found.header.sections, reader.declared_sections(:reading))
+  }
+}
+
+// The same for what a rewrite ends with, which lacks the read-only sections. The last conversion
+// has to have left those as they were.
+spec fn is_rewritten(
   payload: [u8],
   sections: [Section],
   reader: Reader,
   found: format.Decoded,
-  purpose: Purpose,
 ) -> Bool {
   if Converter.convert called {
     last Converter.convert(_, left) returned _
       and left.payload == payload
-      and left.sections == sections
+      and reader.without_read_only(left.sections) == sections
+      and reader.read_only_of(left.sections) == reader.read_only_of(found.header.sections)
   } else {
-    payload == found.payload
-      and sections == known_of(found.header.sections, reader.declared_sections(purpose))
+    payload == found.payload and sections == known_of(found.header.sections, reader.sections)
   }
+}
+
+// Whether the last step left the read-only sections other than they were, and this is one of them.
+spec fn was_disturbed(name: Str, reader: Reader, original: [Section]) -> Bool {
+  last Converter.convert(_, left) returned _ and reader.is_disturbed(name, original, left.sections)
 }
 
 // Whether the verdict's route goes on with this step, after as many as have been run.
@@ -57,6 +75,14 @@ spec fn was_barred_by(name: Str, reader: Reader, purpose: Purpose) -> Bool {
   last Converter.convert(_, left) returned _ and any section in left.sections {
     section.name == name and not reader.may_pass(section, purpose)
   }
+}
+
+// Whether the last step left a section of this name, which is in neither of the reader's lists.
+spec fn was_left_unlisted(name: Str, reader: Reader) -> Bool {
+  not reader.sections.has(name)
+    and not reader.read_only_sections.has(name)
+    and last Converter.convert(_, left) returned _
+    and any section in left.sections { section.name == name }
 }
 
 // Whether the verdict's route has a lossy step, and the call doesn't allow one.
@@ -98,13 +124,11 @@ pub fn read(reader: Reader, saved: [u8]) -> Opened
 
   // The content passes untouched from the envelope, through each step, to the caller.
   claim before Converter.convert(_, given) {
-    format.decode(saved) returns found
-      and is_latest(given.payload, given.sections, reader, found, :reading)
+    format.decode(saved) returns found and is_latest(given, reader, found)
   }
 
   claim if succeeds {
-    format.decode(saved) returns found
-      and is_latest(result.content.payload, result.content.sections, reader, found, :reading)
+    format.decode(saved) returns found and is_latest(result.content, reader, found)
   }
 
   // It keeps to the verdict: unless that's a refusal, only a conversion can make it fail.
@@ -154,13 +178,12 @@ pub fn draft(reader: Reader, saved: [u8], allow_loss: Bool) -> Draft
   }
 
   claim before Converter.convert(_, given) {
-    format.decode(saved) returns found
-      and is_latest(given.payload, given.sections, reader, found, :rewriting)
+    format.decode(saved) returns found and is_latest(given, reader, found)
   }
 
   claim if succeeds {
     format.decode(saved) returns found
-      and is_latest(result.content.payload, result.content.sections, reader, found, :rewriting)
+      and is_rewritten(result.content.payload, result.content.sections, reader, found)
   }
 
   claim if format.decode(saved) returns found
@@ -183,7 +206,12 @@ pub fn draft(reader: Reader, saved: [u8], allow_loss: Bool) -> Draft
   }
 
   claim if fails StepFailed(why) { Converter.convert failed why }
-  claim if fails UndeclaredSection(stray) { was_barred_by(stray.name, reader, :rewriting) }
+  claim if fails UndeclaredSection(stray) {
+    was_barred_by(stray.name, reader, :rewriting)
+      or (format.decode(saved) returns found
+        and is_carried_out(reader.verdict(found.header, :rewriting))
+        and was_disturbed(stray.name, reader, found.header.sections))
+  }
 
   // No lossy step is ever run in a call that doesn't allow loss.
   claim before Converter.convert(step, _) { allow_loss or not step.is_lossy }
@@ -216,20 +244,18 @@ pub fn upgrade(reader: Reader, saved: [u8], allow_loss: Bool) -> List<u8>
   claim before Converter.convert(_, _) { Converter.convert never failed }
   claim if succeeds { Converter.convert never failed }
   claim before Converter.convert(_, given) {
-    format.decode(saved) returns found
-      and is_latest(given.payload, given.sections, reader, found, :rewriting)
+    format.decode(saved) returns found and is_latest(given, reader, found)
   }
 
   // What's written is what the last step left.
   claim if succeeds {
     format.decode(saved) returns found
       and format.decode(result) returns written
-      and is_latest(
+      and is_rewritten(
         written.payload,
         known_of(written.header.sections, reader.sections),
         reader,
         found,
-        :rewriting,
       )
   }
 
@@ -249,11 +275,12 @@ pub fn upgrade(reader: Reader, saved: [u8], allow_loss: Bool) -> List<u8>
   claim if fails StepFailed(why) { Converter.convert failed why }
 
   // Or else a step added a section that the reader would have to know, or the route's last step
-  // left any that it doesn't declare.
+  // left any that it doesn't declare, or disturbed a read-only one.
   claim if fails UndeclaredSection(stray) {
-    not reader.sections.has(stray.name)
-      and last Converter.convert(_, left) returned _
-      and left.sections.any(section => section.name == stray.name)
+    was_barred_by(stray.name, reader, :rewriting)
+      or was_left_unlisted(stray.name, reader)
+      or (format.decode(saved) returns found
+        and was_disturbed(stray.name, reader, found.header.sections))
   }
 
   claim if fails UndeclaredSection(stray) {
@@ -291,7 +318,7 @@ pub fn upgrade(reader: Reader, saved: [u8], allow_loss: Bool) -> List<u8>
   }
 
   prove if Converter.convert called {
-    last Converter.convert(_, left) returned _ and left.sections == own
+    last Converter.convert(_, left) returned _ and reader.without_read_only(left.sections) == own
   }
 
   upgraded
@@ -342,23 +369,15 @@ pub fn wrap_and_read(
   reader.read(envelope.wrap(reader.kind, version, payload, sections))
 }
 
-// The sections that the reader knows for reading only. It's written apart from `declared_sections`,
-// so that a slip in that can't change it too.
-spec fn read_only_of(sections: [Section], reader: Reader) -> [Section] {
-  sections.filter(section => {
-    reader.read_only_sections.has(section.name) and not reader.sections.has(section.name)
-  })
-}
-
-// Whether none of those was added, changed or removed, and none guarded the payload.
+// Whether no read-only section was added, changed or removed, and none guarded the payload.
 spec fn spares_read_only(before: [Section], after: [Section], reader: Reader) -> Bool {
-  read_only_of(after, reader) == read_only_of(before, reader)
-    and every section in read_only_of(before, reader) { section.need == :ignorable }
+  reader.read_only_of(after) == reader.read_only_of(before)
+    and every section in reader.read_only_of(before) { section.need == :ignorable }
 }
 
 proof fn read_only_sections_are_unknown(sections: [Section], reader: Reader) {
-  claim read_only_of(sections, reader)
-    == read_only_of(readers.unknown_of(sections, reader.sections), reader)
+  claim reader.read_only_of(sections)
+    == reader.read_only_of(readers.unknown_of(sections, reader.sections))
 }
 
 // Whatever the steps do, and whatever the draft is then changed to, those sections are spared.

@@ -11,14 +11,12 @@ spec fn is_first_loss_on(step: Conversion, route: Route) -> Bool {
   route.steps.find_where(each => each.is_lossy) is some(at) and route.steps[at] == step
 }
 
-// Whether the last step left a section of this name that the reader can't write, and either it's
-// necessary or that step ended the route.
-spec fn was_left_undeclared(name: Str, reader: Reader, route: Route) -> Bool {
-  not reader.sections.has(name)
-    and last Converter.convert(_, left) returned _
-    and left.sections.any(section => section.name == name)
-    and (was_barred_by(name, reader, :rewriting)
-      or Converter.convert.calls.size == route.steps.size)
+// Whether the last step left a necessary section of this name that the reader can't write, or else
+// ended the route, and left an unlisted one or disturbed a read-only one.
+spec fn was_left_undeclared(name: Str, reader: Reader, route: Route, original: [Section]) -> Bool {
+  was_barred_by(name, reader, :rewriting)
+    or (Converter.convert.calls.size == route.steps.size
+      and (was_left_unlisted(name, reader) or was_disturbed(name, reader, original)))
 }
 
 pub fn upgrade_for(reader: Reader, saved: [u8], target: Target, allow_loss: Bool) -> List<u8> {
@@ -36,19 +34,17 @@ pub fn upgrade_for(reader: Reader, saved: [u8], target: Target, allow_loss: Bool
 
   // The content passes untouched from the envelope, through each step, to what's written.
   claim before Converter.convert(_, given) {
-    format.decode(saved) returns found
-      and is_latest(given.payload, given.sections, reader, found, :rewriting)
+    format.decode(saved) returns found and is_latest(given, reader, found)
   }
 
   claim if succeeds {
     format.decode(saved) returns found
       and format.decode(result) returns written
-      and is_latest(
+      and is_rewritten(
         written.payload,
         known_of(written.header.sections, reader.sections),
         reader,
         found,
-        :rewriting,
       )
   }
 
@@ -99,7 +95,7 @@ pub fn upgrade_for(reader: Reader, saved: [u8], target: Target, allow_loss: Bool
   claim if fails UndeclaredSection(stray) {
     format.decode(saved) returns found
       and reader.route_for(found.header, target) returns route
-      and was_left_undeclared(stray.name, reader, route)
+      and was_left_undeclared(stray.name, reader, route, found.header.sections)
   }
 
   claim if fails MemberWouldRefuse(why) {
@@ -119,12 +115,19 @@ pub fn upgrade_for(reader: Reader, saved: [u8], target: Target, allow_loss: Bool
   )
 }
 
-// Whether this is what the last conversion left, or else, if none has run, the draft's content.
-spec fn is_latest_of(payload: [u8], sections: [Section], draft: Draft) -> Bool {
+// Whether this is what the last conversion left, without the read-only sections, which it left as
+// they were. If none has run, it's the draft's content.
+spec fn is_rewritten_from(
+  payload: [u8],
+  sections: [Section],
+  reader: Reader,
+  draft: Draft,
+) -> Bool {
   if Converter.convert called {
     last Converter.convert(_, left) returned _
       and left.payload == payload
-      and left.sections == sections
+      and reader.without_read_only(left.sections) == sections
+      and reader.read_only_of(left.sections) == reader.read_only_of(draft.original_sections())
   } else {
     payload == draft.content.payload and sections == draft.content.sections
   }
@@ -148,10 +151,22 @@ pub fn wrap_for(reader: Reader, opened: Draft, target: Target, allow_loss: Bool)
   claim before Converter.convert(_, given) { reader.may_pass_all(given.sections, :rewriting) }
   claim before Converter.convert(_, _) { Converter.convert never failed }
   claim if Converter.convert failed _ { fails StepFailed(_) }
-  claim before Converter.convert(_, given) { is_latest_of(given.payload, given.sections, opened) }
+
+  // The steps get what they would if the draft had been saved and read.
+  claim before Converter.convert(_, given) {
+    opened.wrap() returns saved
+      and format.decode(saved) returns found
+      and is_latest(given, reader, found)
+  }
+
   claim if succeeds {
     format.decode(result) returns written
-      and is_latest_of(written.payload, known_of(written.header.sections, reader.sections), opened)
+      and is_rewritten_from(
+        written.payload,
+        known_of(written.header.sections, reader.sections),
+        reader,
+        opened,
+      )
   }
 
   claim before Converter.convert(step, _) {
@@ -185,7 +200,8 @@ pub fn wrap_for(reader: Reader, opened: Draft, target: Target, allow_loss: Bool)
   claim if fails StepFailed(why) { Converter.convert failed why }
   claim if fails UndeclaredSection(stray) {
     if Converter.convert called {
-      opened.route_for(target) returns route and was_left_undeclared(stray.name, reader, route)
+      opened.route_for(target) returns route
+        and was_left_undeclared(stray.name, reader, route, opened.original_sections())
     } else {
       not reader.sections.has(stray.name)
         and opened.content.sections.any(section => section.name == stray.name)
@@ -215,7 +231,7 @@ pub fn wrap_for(reader: Reader, opened: Draft, target: Target, allow_loss: Bool)
   }
 
   prove if Converter.convert called {
-    last Converter.convert(_, left) returned _ and left.sections == own
+    last Converter.convert(_, left) returned _ and reader.without_read_only(left.sections) == own
   }
 
   wrapped

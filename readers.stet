@@ -1,6 +1,6 @@
 // Decides what a reader may do with an envelope, from its header alone.
 
-part opening, rewriting, targets, audiences, limits, proofs/limits
+part opening, rewriting, read_only, targets, audiences, limits, proofs/limits
 
 import ./format { Header, Invalid, Need, Section, Version }
 import ./routes { Conversion, Route }

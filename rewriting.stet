@@ -22,6 +22,8 @@ pub spec fn Draft.belongs_to(self, reader: Reader) -> Bool {
   @known == reader.sections and @conversions == reader.conversions
 }
 
+pub spec fn Draft.original_sections(self) -> [Section] { @original.sections }
+
 // The only routes to a version that the reader can write, or to the call's target, may lose data,
 // and the call didn't allow that. This is the first lossy step of the one that was chosen.
 pub data LossNotAllowed { step: Conversion }

@@ -7,7 +7,7 @@ import envelope {
   Purpose, Reader, Refusal, Section, Target, TooLarge, UndeclaredSection, Verdict,
 }
 import random
-import ./helpers { Broken }
+import ./helpers { Broken, ignorable }
 
 // These are few, so that they often meet, and some are the start of others.
 const names: List<Text> = ["", "tag", "tags", "Tags"]
@@ -40,6 +40,8 @@ type Outcome =
   | loss_not_allowed(Conversion)
   | broken(Conversion)
   | undeclared(Text)
+  // Only the model gives this. The call has to name one of these as undeclared.
+  | disturbed(List<Text>)
   | route(List<Conversion>)
   | unsuited(Int)
   | member_refuses(Int, Refusal)
@@ -84,6 +86,20 @@ fn some_content(edit rng: random.Rng, reader: Reader) -> Content {
   Content { payload: some_bytes(edit rng), sections }
 }
 
+// Mostly puts the saved read-only sections among a step's own, as it has to for a rewrite to go on.
+fn some_turn(edit rng: random.Rng, reader: Reader, saved: [Section]) -> Turn {
+  var leaves = some_content(edit rng, reader), read_only = read_only_in(saved, reader), at = 0
+  if rng.below(3) == 0 { rng.shuffle(edit read_only) }
+  for section in read_only {
+    if rng.below(16) == 0 { continue }
+    at += rng.below(leaves.sections.size - at + 1)
+    leaves.sections.insert(at, section)
+    at += 1
+  }
+
+  Turn { leaves, is_failure: rng.below(8) == 0 }
+}
+
 fn some_target(edit rng: random.Rng) -> Target {
   if rng.below(3) == 0 { return :version(some_version(edit rng)) }
   :audience(List.filled_by(rng.below(4), _ => {
@@ -94,17 +110,16 @@ fn some_target(edit rng: random.Rng) -> Target {
 
 fn some_case(edit rng: random.Rng) -> Case {
   reader = some_reader(edit rng, "note")
+  sections = some_sections(edit rng, names)
 
   // There are enough for one route to open a draft and another to save it.
-  turns = List.filled_by(2 * version_count, _ => {
-    Turn { leaves: some_content(edit rng, reader), is_failure: rng.below(8) == 0 }
-  })
+  turns = List.filled_by(2 * version_count, _ => some_turn(edit rng, reader, sections))
 
   Case {
     reader,
     kind: some_kind(edit rng),
     version: some_version(edit rng),
-    sections: some_sections(edit rng, names),
+    sections,
     payload: some_bytes(edit rng),
     turns,
     allow_loss: rng.below(2) == 0,
@@ -136,9 +151,36 @@ fn Case.header(self) -> Header {
   Header { kind: @kind, version: @version, sections: @sections }
 }
 
-fn Case.saved_content(self, purpose: Purpose) -> Content {
-  known = @plain_reader(purpose).sections
-  Content { payload: @payload, sections: @sections.filter(section => known.has(section.name)) }
+// Returns the content that a read of these sections starts with.
+fn Case.as_read(self, payload: [u8], sections: [Section]) -> Content {
+  known = @plain_reader(:reading).sections
+  Content { payload, sections: sections.filter(section => known.has(section.name)) }
+}
+
+fn is_read_only_for(section: Section, reader: Reader) -> Bool {
+  reader.read_only_sections.has(section.name) and not reader.sections.has(section.name)
+}
+
+fn read_only_in(sections: [Section], reader: Reader) -> List<Section> {
+  sections.filter(section => is_read_only_for(section, reader))
+}
+
+fn Case.without_read_only(self, content: Content) -> Content {
+  sections = content.sections.filter(section => not is_read_only_for(section, @reader))
+  Content { payload: content.payload, sections }
+}
+
+fn differ_in(among: [Text], before: [Section], after: [Section]) -> Bool {
+  before.filter(section => among.has(section.name))
+    != after.filter(section => among.has(section.name))
+}
+
+// Returns the names of those that were added, changed or removed, or that passed one that wasn't.
+fn disturbed_names(before: [Section], after: [Section]) -> List<Text> {
+  intact = names.filter(name => not differ_in([name], before, after))
+  names.filter(name => {
+    not intact.has(name) or intact.any(other => differ_in([name, other], before, after))
+  })
 }
 
 fn route_in(verdict: Verdict) -> Outcome {
@@ -183,14 +225,19 @@ fn Case.model_steps(
     }
   }
 
-  :opened(version, steps, content)
+  if purpose == :reading { return :opened(version, steps, content) }
+
+  disturbed =
+    disturbed_names(read_only_in(@sections, @reader), read_only_in(content.sections, @reader))
+  if not disturbed.is_empty() { return :disturbed(disturbed) }
+  :opened(version, steps, @without_read_only(content))
 }
 
 // Returns how opening should end.
 fn Case.model_open(self, purpose: Purpose, edit calls: List<Call>) -> Outcome {
   offered = route_in(@plain_reader(purpose).verdict(@header(), purpose))
   plan = with_consent(offered, @allow_loss or purpose == :reading)
-  @model_steps(plan, @version, @saved_content(purpose), purpose, edit calls)
+  @model_steps(plan, @version, @as_read(@payload, @sections), purpose, edit calls)
 }
 
 // Returns how wrapping should end, if opening ended like this.
@@ -241,9 +288,11 @@ fn Case.model_ask(self, start: u32) -> Outcome {
 
 // Returns how saving this content for the target should end.
 fn Case.model_save(self, start: u32, content: Content, edit calls: List<Call>) -> Outcome {
-  if @model_wrap(:opened(start, [], content)) is :undeclared(name) { return :undeclared(name) }
+  as_it_is = @model_wrap(:opened(start, [], content))
+  :written(saved) = as_it_is else return as_it_is
+  given = @as_read(content.payload, envelope.inspect(saved).sections)
   plan = with_consent(@model_ask(start), @allow_loss_in_save)
-  outcome = @model_wrap(@model_steps(plan, start, content, :rewriting, edit calls))
+  outcome = @model_wrap(@model_steps(plan, start, given, :rewriting, edit calls))
   if outcome is :written(bytes) and @target is :audience(members) {
     for at, member in members {
       verdict = member.reader.verdict(envelope.inspect(bytes), member.purpose)
@@ -300,7 +349,8 @@ fn Case.model(self, job: Job) -> (Outcome, List<Call>) {
     :draft => @model_open(:rewriting, edit calls)
     :upgrade => @model_wrap(@model_open(:rewriting, edit calls))
     :ask_header => @model_ask(@version)
-    :upgrade_for => @model_save(@version, @saved_content(:rewriting), edit calls)
+    :upgrade_for =>
+      @model_save(@version, @without_read_only(@as_read(@payload, @sections)), edit calls)
     :ask_draft | :wrap_for | :wrap_within | :wrap_for_within => {
       opening = @model_open(:rewriting, edit calls)
       :opened(version, _, _) = opening else return (opening, calls)
@@ -396,11 +446,109 @@ fn Case.run(self, job: Job) -> (Outcome, List<Call>) {
   (outcome, calls)
 }
 
+fn Case.expect_as_modeled(self, job: Job) {
+  (outcome, calls) = @run(job)
+  (expected, expected_calls) = @model(job)
+  expect calls == expected_calls
+  if expected is :disturbed(culprits) {
+    expect outcome is :undeclared(name) and culprits.has(name)
+  } else {
+    expect outcome == expected
+  }
+}
+
 test "each call ends as the plain version does, and converts the same content" (seed: u64) {
   var rng = random.new(seed)
   for _ in 0..20 {
     case = some_case(edit rng)
-    for job in Job.all { expect case.run(job) == case.model(job) }
+    for job in Job.all { case.expect_as_modeled(job) }
+  }
+}
+
+// Few of the drawn cases get as far as a step with read-only sections, so these have more of them.
+fn some_read_only_case(edit rng: random.Rng) -> Case {
+  var case = some_case(edit rng)
+  case.kind = "note"
+  case.allow_loss = true
+  case.allow_loss_in_save = true
+  case.reader.sections = names[..1]
+  case.reader.read_only_sections = names[rng.below(2)..names.size - rng.below(2)]
+  case.sections = (some_sections(edit rng, names) + some_sections(edit rng, names)).map(
+    section => Section { ..section, need: :ignorable }
+  )
+  case.edited = some_content(edit rng, case.reader)
+  case.turns = List.filled_by(case.turns.size, _ => some_turn(edit rng, case.reader, case.sections))
+  case
+}
+
+test "read-only sections go through each call's steps as in the plain version" (seed: u64) {
+  var rng = random.new(seed)
+  for _ in 0..10 {
+    case = some_read_only_case(edit rng)
+    for job in Job.all { case.expect_as_modeled(job) }
+  }
+}
+
+test "the drawn steps both keep and disturb several read-only sections" {
+  var rng = random.new(1)
+  job = each(Job.upgrade, Job.upgrade_for, Job.wrap_for)
+  runs = List.filled_by(2000, _ => some_read_only_case(edit rng).model(job))
+  expect runs.any(run => run.0 is :disturbed([_]))
+  expect runs.any(run => run.0 is :disturbed([_, _, _]))
+  expect runs.any(
+    run => run.0 is :written(_) and run.1.size > 1 and run.1[0].given.sections.size > 4
+  )
+}
+
+// Returns every list of up to four of these.
+fn short_lists(items: [Section]) -> List<List<Section>> {
+  var lists: List<List<Section>> = [[]], longest: List<List<Section>> = [[]]
+  for _ in 0..4 {
+    longest = longest.flat_map(list => items.map(item => list + [item]))
+    lists.extend(longest)
+  }
+
+  lists
+}
+
+test "any change to a few read-only sections stops a draft, and a section at fault is named" {
+  reader = Reader {
+    kind: "note",
+    versions: [1],
+    read_only_sections: names,
+    conversions: [envelope.lossless(0, 1)],
+  }
+
+  lists = short_lists([ignorable(""), ignorable("tag"), ignorable("tag", "a"), ignorable("tags")])
+  for before in lists {
+    saved = envelope.wrap("note", 0, "", before)
+    for after in lists {
+      _ = reader.draft(saved, (_, edit it) => it.sections = after) catch UndeclaredSection(why) {
+        expect disturbed_names(before, after).has(why.name)
+        continue
+      }
+
+      expect before == after
+    }
+  }
+}
+
+// Whatever a step could depend on shows in the payload that this one leaves.
+fn record_given(step: Conversion, edit content: Content) {
+  content.payload.extend("{step} {content.sections}")
+}
+
+test "by the same steps, a draft and an upgrade give the payload that reading gives" (seed: u64) {
+  var rng = random.new(seed)
+  for _ in 0..10 {
+    case = some_read_only_case(edit rng)
+
+    // With no read-only versions, both purposes have the same route.
+    reader = Reader { ..case.reader, read_only_versions: [] }
+    if reader.verdict(case.header(), :reading) is :refused(_) { continue }
+    shown = reader.read(case.saved(), record_given)
+    expect reader.draft(case.saved(), record_given, true).content.payload == shown.content.payload
+    expect reader.read(reader.upgrade(case.saved(), record_given, true)).content == shown.content
   }
 }
 

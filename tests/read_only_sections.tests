@@ -54,7 +54,11 @@ test "an ignorable read-only section is read in its place, and is carried past a
 test "a step can remove a read-only section from what's read, but not from what's saved" {
   saved = wrap("list", 1, "tea", [ignorable("thumb", "t"), ignorable("title", "a")])
   expect viewer.read(saved, (_, edit content) => content.sections.clear()).content.sections == []
-  expect viewer.upgrade(saved, (_, edit content) => content.sections.clear())
+  expect viewer.upgrade(saved, (_, edit content) => {
+    content.sections.clear()
+  }) fails UndeclaredSection { name: "thumb" }
+
+  expect viewer.upgrade(saved, (_, edit content) => content.sections.truncate(1))
     == wrap("list", 2, "tea", [ignorable("thumb", "t")])
 }
 
@@ -74,6 +78,7 @@ test "a step may add a necessary read-only section for reading, but not for rewr
 
 test "an ignorable read-only section that a step adds can't be written" {
   saved = wrap("list", 1, "tea")
-  draft = viewer.draft(saved, (_, edit content) => content.sections.push(ignorable("thumb")))
-  expect draft.wrap() fails UndeclaredSection { name: "thumb" }
+  expect viewer.draft(saved, (_, edit content) => {
+    content.sections.push(ignorable("thumb"))
+  }) fails UndeclaredSection { name: "thumb" }
 }
