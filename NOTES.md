@@ -29,6 +29,7 @@
 13. A limit never changes the payload, the version or a necessary section, and leaves nothing out of
     a save that fits.
 14. Saving never changes the draft, so I can try again with another limit.
+15. By the same steps, a draft or an upgrade gives the payload that reading gives, or it fails.
 
 ## Other rules
 - Converting in memory in order to read is a read, and wrapping the result again is a write. So an
@@ -39,15 +40,20 @@
 - Loss that isn't allowed is reported after bad bytes and the verdict's refusal, and before any step
   is run, so before `NoConverter`. The failure holds the route's first lossy step.
 - For reading, a section that's known for reading only is like any known one, and a step may add
-  one. For rewriting and upgrading, it's exactly as if it weren't listed. A name that's in both of a
-  reader's lists is fully known.
+  one. For rewriting and upgrading, the steps get it, but otherwise it's as if it weren't listed. A
+  name that's in both of a reader's lists is fully known.
+- A rewrite's read-only sections are compared only with each other, and only after the last step. So
+  a step may move the reader's own past them, or change one that a later step puts back. But a step
+  that leaves a necessary one ends the call at once, as rule 8 asks.
+- If the last step does several wrong things, the failure names a necessary undeclared section
+  first, then a read-only one that it disturbed, and then any other undeclared one.
 - Kinds and section names are compared byte for byte, and may be any text. A version is any u32.
 - Several sections may share a name. Each is judged by its own need, and `content.section` returns
   the first.
 - On rewriting, the reader's sections take the places of the known ones in order, and any more go at
   the end. So a rewrite that changes nothing gives the same bytes.
-- A conversion may add an undeclared section that doesn't guard the call's use. It's then in
-  `content`, but it can't be written.
+- A conversion may add a section that's in neither of the reader's lists, if it doesn't guard the
+  call's use. It's then in `content`, but it can't be written.
 - With no target, a version that the reader can use as it is isn't converted. To have an old one
   upgraded on rewriting, list it in `read_only_versions`, or not at all.
 - A conversion may go to a lower version, and a route may pass through versions that the reader

@@ -69,14 +69,19 @@ A `Reader` lists the `versions` that it reads and writes, any `read_only_version
 `sections` that it knows, any `read_only_sections`, and its `conversions`, each `lossless(from, to)`
 or `lossy(from, to)`. A read-only section, such as a signature that you can check but can't make, is
 known for reading, and unknown for rewriting or upgrading. A name that's in both lists is fully
-known. `content` starts with the payload and just the sections that are known for that use. The
-others go by their `need`:
+known. `content` has the payload and just the saved sections that are known for that use. The others
+go by their `need`:
 
 | An unknown section that's | Reading | Rewriting or upgrading |
 |-|-|-|
 | `:ignorable` | allowed | allowed, and the section is carried forward |
 | `:for_writing` | allowed | refused |
 | `:for_reading` | refused | refused |
+
+Your steps get the same sections in a draft or an upgrade as in a read, including the read-only ones,
+so they make the same payload. But the last step has to leave the read-only ones as they were. If it
+has added, changed, removed or reordered any, the call fails with `UndeclaredSection`, which names
+one of those. They're then taken out of a draft's `content`, and carried forward.
 
 The route with the fewest lossy steps is chosen, and then the shortest. `read` takes a lossy route
 if there's no other. But `draft` and `upgrade` then fail with `LossNotAllowed`, which holds the
@@ -107,8 +112,9 @@ The saver's own conversions lead to the target, by the best route as above, and 
 list the version that's saved. A draft starts from its own version and edited content, and is never
 changed by a save, so you can try again. An upgrade goes straight from the saved version. If the
 start meets the target, no step is run, and `wrap_for` needs no `convert`. A lossy route needs
-`allow_loss` in that call, however the draft was opened. The saver's sections are judged, and the
-unknown ones carried, as in any rewrite.
+`allow_loss` in that call, however the draft was opened. The steps get the sections that they would
+if the draft had been saved and read. The saver's sections are judged, and the unknown and read-only
+ones carried, as in any rewrite.
 
 An audience is met by any version that suits every `Member`, and the saver is only one if you list
 it. A version suits a member that has the envelope's kind, and can open that version for its
@@ -126,7 +132,7 @@ A save for a target fails with the first of these that applies. Members are coun
 | `Refusal.no_route(start)` | The named version can't be reached. |
 | `NoSuitableVersion { member }` | No version that suits the audience can be reached, even with loss. Going in order, this member rules out the last one. |
 | `LossNotAllowed { step }` | The route is lossy, and the call doesn't allow that. |
-| Your own, `NoConverter` or `UndeclaredSection` | A step fails, can't be run, or adds a section that can't be written. |
+| Your own, `NoConverter` or `UndeclaredSection` | A step fails, can't be run, adds a section that can't be written, or disturbs a read-only one. |
 | `MemberWouldRefuse { member, refusal }` | This is the first member that would refuse the finished envelope. |
 
 To ask first, call `route_for`. It returns the route, which may be empty, or fails with the saver's
@@ -187,7 +193,7 @@ whole envelope, and if that's too large, reads it back and writes the smaller on
 ## What's proved
 
 The numbers are those of the rules in NOTES.md. A read-only section counts as known for reading, and
-as unknown for rewriting or upgrading. Rules 1 to 8 are about calls with no target and no limit,
+as unknown for rewriting or upgrading. Rules 1 to 8 and 15 are about calls with no target and no limit,
 9 to 11 about those with just a target, and 12 and 13 about those with a limit.
 
 1. `read`, `draft` and `upgrade` never return a payload, or pass it to `convert`, if it's of another
@@ -202,8 +208,9 @@ as unknown for rewriting or upgrading. Rules 1 to 8 are about calls with no targ
 4. After a step fails, no other is run, nothing is returned, and the caller gets that failure. The
    original can't change, since every call only borrows it.
 5. What `wrap` is given is what `inspect` and `read` find, and no other bytes decode to it. The
-   first step gets the payload and all the known sections, and each later one gets what the last one
-   left. What's left at the end is what `read` and `draft` return, and what `upgrade` writes.
+   first step gets the payload and all the known and read-only sections, and each later one gets
+   what the last one left. What's left at the end is what `read` returns, and without the read-only
+   sections, what `draft` returns and `upgrade` writes.
    `content.section` finds the first section with exactly that name. An envelope is refused if any
    one byte is changed, if it's cut short, or if it has more after it. The `Invalid` that's given is
    true of the bytes, so only those that don't start with the magic are `:not_an_envelope`.
@@ -211,9 +218,9 @@ as unknown for rewriting or upgrading. Rules 1 to 8 are about calls with no targ
    gets the version at the route's end, which is one that it declared. `read`, `draft` and `upgrade`
    only fail for bad bytes, with the verdict's refusal, with a step's failure, or because a step
    added an unknown section that guards that use. `draft` and `upgrade` also fail for loss that
-   isn't allowed, and `upgrade` if the last step left any undeclared section. A refusal names the
-   first reason that applies. A call that gets as far as a step, and has no `convert`, fails with
-   `NoConverter`.
+   isn't allowed, or if the last step disturbed the read-only sections, and `upgrade` if it left any
+   that the reader doesn't list. A refusal names the first reason that applies. A call that gets as
+   far as a step, and has no `convert`, fails with `NoConverter`.
 7. `draft` and `upgrade` never run a lossy step unless `allow_loss` is true. They fail with
    `LossNotAllowed` just when it's false and the verdict's route is lossy. Then no step has been
    run, and the failure holds the route's first lossy one.
@@ -229,8 +236,9 @@ as unknown for rewriting or upgrading. Rules 1 to 8 are about calls with no targ
       route, and `NoSuitableVersion` names the member that rules out the last reachable version.
     - A save runs that route's steps once each, in order, and no others. No step gets, and nothing
       is saved with, a necessary section that the saver can't write. The content passes from the
-      envelope or the draft through each step to what's written. Unknown sections are carried
-      unchanged and in order, and read-only ones are spared as in 8.
+      envelope, or the one that `draft.wrap` would make, through each step to what's written, as in
+      5 and 15. Unknown sections are carried unchanged and in order, and read-only ones are spared
+      as in 8.
     - A lossy route is stopped before any step, unless that call allows loss. After a step fails, no
       other is run, and the caller gets that failure. A save only borrows the draft or the bytes.
     - A save only fails for a reason in the table of failures that's true. `MemberWouldRefuse` comes
@@ -247,6 +255,9 @@ as unknown for rewriting or upgrading. Rules 1 to 8 are about calls with no targ
     - What `wrap_for_within` saves still meets its target, as in 9 and 10. That it runs your steps
       just as `wrap_for` would, once each, and passes their failures on, is only tested.
 14. A save only borrows the draft, so it can't change it.
+15. `draft` and `upgrade` start their steps from just what `read` does, and pass it on as in 5. So if
+    your steps depend only on what they're given, the same ones make the same payload. Neither call
+    succeeds unless the last step left the read-only sections as they were.
 
 No bytes, reader, target or limit can make any call in the table of calls, or `draft.wrap`, panic or run
 forever.
@@ -275,6 +286,7 @@ forever.
 - Where a reader's sections go among the unknown ones once they've been edited or converted.
   tests/model.tests compares that, and all of `read`, `draft`, `upgrade`, `route_for`, `wrap_for`,
   `upgrade_for`, `wrap_within` and `wrap_for_within`, with a plain version.
+- That the read-only section which a failure names is one that the steps disturbed, and not another.
 - Which of the reader's ignorable sections a limit leaves out, that no more go than it takes, and
   the names in `left_out`.
 - The whole order of a save's failures, which section a member's refusal names if several bar it,

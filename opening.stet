@@ -2,7 +2,7 @@
 
 part of readers
 
-// A payload, and the sections that its reader knows for the purpose that it was opened for.
+// A payload, and the sections that its reader knows, though a draft's lacks the read-only ones.
 // Conversions and edits work on this, so they have no way to touch the other sections.
 pub data Content { payload: List<u8>, sections: List<Section> = [] }
 
@@ -24,7 +24,7 @@ pub data Opened { version: Version, content: Content, route: Route }
 
 // A conversion or an edit added a section that its reader doesn't declare for that purpose. If it's
 // necessary, the reader can't use the payload. Even if it isn't, writing it could shadow another
-// program's section.
+// program's section. Or else a rewrite's steps didn't leave a read-only section as it was.
 pub data UndeclaredSection { name: Text }
 
 UndeclaredSection is Shown {
@@ -99,30 +99,55 @@ fn open<E>(
         == known_of(found.header.sections, reader.declared_sections(purpose))
   }
 
-  sections = reader.known_among(found.header.sections, purpose)
-  var content = Content { payload: found.payload, sections }
-  run_steps(reader, route, purpose, edit content, convert)
+  content = run_steps(reader, route, purpose, found.payload, found.header.sections, convert)
   Opened { version: route.end(found.header.version), content, route }
 }
 
+// Returns what the steps make of an envelope's payload and sections.
 fn run_steps<E>(
   reader: Reader,
   route: Route,
   purpose: Purpose,
+  payload: [u8],
+  sections: [Section],
+  convert: fn(Conversion, edit Content) fails E,
+) -> Content fails UndeclaredSection | E {
+  proved require reader.may_pass_all(sections, purpose)
+  claim if succeeds { reader.may_pass_all(result.sections, purpose) }
+  claim if route.steps.is_empty() {
+    succeeds
+      and result.payload == payload
+      and result.sections == known_of(sections, reader.declared_sections(purpose))
+  }
+
+  last = route.steps.last()
+    else return Content { payload, sections: reader.known_among(sections, purpose) }
+
+  // They get the same for any purpose, or a rewrite could save another payload than a read shows.
+  var content = Content { payload, sections: reader.known_among(sections, :reading) }
+  prove reader.may_pass_all(content.sections, purpose)
+  prove route.steps == route.steps[..route.steps.size - 1] + [last]
+  for step in route.steps[..route.steps.size - 1] {
+    run_step(reader, step, purpose, edit content, convert)
+  }
+
+  // The last is run apart, which lets a proof see that what's judged next is what it left.
+  run_step(reader, last, purpose, edit content, convert)
+  if purpose == :rewriting { reader.withdraw_read_only(edit content.sections, sections) }
+  content
+}
+
+fn run_step<E>(
+  reader: Reader,
+  step: Conversion,
+  purpose: Purpose,
   edit content: Content,
   convert: fn(Conversion, edit Content) fails E,
 ) fails UndeclaredSection | E {
-  claim if route.steps.is_empty() { succeeds and content == old content }
-  claim if succeeds and not route.steps.is_empty() {
-    reader.may_pass_all(content.sections, purpose)
-  }
+  convert(step, edit content)
 
-  for step in route.steps {
-    convert(step, edit content)
-
-    // A section that a step adds guards the payload just as a saved one does.
-    if reader.first_barrier(content.sections, purpose) is some(name) {
-      fail UndeclaredSection { name }
-    }
+  // A section that a step adds guards the payload just as a saved one does.
+  if reader.first_barrier(content.sections, purpose) is some(name) {
+    fail UndeclaredSection { name }
   }
 }

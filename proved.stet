@@ -228,7 +228,11 @@ pub fn draft(reader: Reader, saved: [u8], allow_loss: Bool) -> Draft
       and is_first_loss(loss.step, reader.verdict(found.header, :rewriting))
   }
 
-  reader.draft(saved, (step, edit content) => Converter.convert(step, edit content), allow_loss)
+  opened =
+    reader.draft(saved, (step, edit content) => Converter.convert(step, edit content), allow_loss)
+  prove Converter.convert.calls.size == opened.route.steps.size
+  prove every at, step in opened.route.steps { Converter.convert.calls[at].args.step == step }
+  opened
 }
 
 pub fn upgrade(reader: Reader, saved: [u8], allow_loss: Bool) -> List<u8>
@@ -375,11 +379,6 @@ spec fn spares_read_only(before: [Section], after: [Section], reader: Reader) ->
     and every section in reader.read_only_of(before) { section.need == :ignorable }
 }
 
-proof fn read_only_sections_are_unknown(sections: [Section], reader: Reader) {
-  claim reader.read_only_of(sections)
-    == reader.read_only_of(readers.unknown_of(sections, reader.sections))
-}
-
 // Whatever the steps do, and whatever the draft is then changed to, those sections are spared.
 pub fn save_edited(reader: Reader, saved: [u8], allow_loss: Bool, edited: Content) -> List<u8> {
   claim if succeeds {
@@ -392,7 +391,7 @@ pub fn save_edited(reader: Reader, saved: [u8], allow_loss: Bool, edited: Conten
     reader.draft(saved, (step, edit content) => Converter.convert(step, edit content), allow_loss)
   opened.content = edited
   written = opened.wrap()
-  proof read_only_sections_are_unknown(format.decode(saved).header.sections, reader)
+  proof readers.read_only_sections_are_unknown(format.decode(saved).header.sections, reader)
   written
 }
 
@@ -405,6 +404,6 @@ pub fn save_upgraded(reader: Reader, saved: [u8], allow_loss: Bool) -> List<u8> 
 
   written =
     reader.upgrade(saved, (step, edit content) => Converter.convert(step, edit content), allow_loss)
-  proof read_only_sections_are_unknown(format.decode(saved).header.sections, reader)
+  proof readers.read_only_sections_are_unknown(format.decode(saved).header.sections, reader)
   written
 }

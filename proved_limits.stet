@@ -31,8 +31,8 @@ pub fn save_edited_within(reader: Reader, saved: [u8], edited: Content, limit: I
   proof necessary_sections_are_known(whole, reader)
   proof others_and_necessary_are_fixed(whole, reader)
   proof others_and_necessary_are_fixed(kept, reader)
-  proof read_only_sections_are_unknown(format.decode(saved).header.sections, reader)
-  proof read_only_sections_are_unknown(kept, reader)
+  proof readers.read_only_sections_are_unknown(format.decode(saved).header.sections, reader)
+  proof readers.read_only_sections_are_unknown(kept, reader)
   fitted
 }
 

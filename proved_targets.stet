@@ -100,7 +100,8 @@ pub fn upgrade_for(reader: Reader, saved: [u8], target: Target, allow_loss: Bool
 
   claim if fails MemberWouldRefuse(why) {
     if Converter.convert called {
-      last Converter.convert(_, left) returned _ and target.is_first_barred(why, left.sections)
+      last Converter.convert(_, left) returned _
+        and target.is_first_barred(why, reader.without_read_only(left.sections))
     } else {
       format.decode(saved) returns found
         and target.is_first_barred(why, known_of(found.header.sections, reader.sections))
@@ -210,7 +211,8 @@ pub fn wrap_for(reader: Reader, opened: Draft, target: Target, allow_loss: Bool)
 
   claim if fails MemberWouldRefuse(why) {
     if Converter.convert called {
-      last Converter.convert(_, left) returned _ and target.is_first_barred(why, left.sections)
+      last Converter.convert(_, left) returned _
+        and target.is_first_barred(why, reader.without_read_only(left.sections))
     } else {
       target.is_first_barred(why, opened.content.sections)
     }
@@ -259,7 +261,7 @@ pub fn save_edited_for(
     (step, edit content) => Converter.convert(step, edit content),
     allow_loss,
   )
-  proof read_only_sections_are_unknown(format.decode(saved).header.sections, reader)
+  proof readers.read_only_sections_are_unknown(format.decode(saved).header.sections, reader)
   written
 }
 
@@ -281,6 +283,6 @@ pub fn save_upgraded_for(
     (step, edit content) => Converter.convert(step, edit content),
     allow_loss,
   )
-  proof read_only_sections_are_unknown(format.decode(saved).header.sections, reader)
+  proof readers.read_only_sections_are_unknown(format.decode(saved).header.sections, reader)
   written
 }

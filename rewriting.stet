@@ -10,6 +10,7 @@ pub type Draft {
   pub readonly route: Route,
   original: Header,
   known: List<Text>,
+  read_only: List<Text>,
   conversions: List<Conversion>,
 }
   // No draft exists of an envelope that has an unknown necessary section.
@@ -19,7 +20,9 @@ pub type Draft {
 
 // Whether it's saved with this reader's sections and conversions.
 pub spec fn Draft.belongs_to(self, reader: Reader) -> Bool {
-  @known == reader.sections and @conversions == reader.conversions
+  @known == reader.sections
+    and @read_only == reader.read_only_sections
+    and @conversions == reader.conversions
 }
 
 pub spec fn Draft.original_sections(self) -> [Section] { @original.sections }
@@ -43,7 +46,7 @@ fn check_consent(route: Route, allow_loss: Bool) fails LossNotAllowed {
 
 // Opens an envelope for rewriting. It calls `convert` as `read` does, until it has a version that
 // the reader can write. If that takes a lossy step, it fails before running any, unless
-// `allow_loss` is true.
+// `allow_loss` is true. The last step has to leave the read-only sections as they were.
 pub fn Reader.draft<E>(
   self,
   saved: [u8],
@@ -79,6 +82,7 @@ pub fn Reader.draft<E>(
     route,
     original: found.header,
     known: @sections,
+    read_only: @read_only_sections,
     conversions: @conversions,
   }
 }

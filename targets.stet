@@ -169,8 +169,8 @@ pub fn Draft.route_for(self, target: Target) -> Route fails Refusal | NoSuitable
 }
 
 // Returns the bytes to save in place of the original, in a version that meets the target. The steps
-// are run on a copy of the content, so the draft can be saved again. A lossy route needs
-// `allow_loss`, however the draft was opened.
+// get a copy of the content, as if it had been saved and read, so the draft can be saved again. A
+// lossy route needs `allow_loss`, however the draft was opened.
 pub fn Draft.wrap_for<E>(
   self,
   target: Target,
@@ -199,10 +199,22 @@ pub fn Draft.wrap_for<E>(
   route = @route_for(target)
   check_consent(route, allow_loss)
 
-  // Running the steps needs no more of the reader than the sections that it can write.
-  saver = Reader { kind: @original.kind, versions: [], sections: @known }
-  var content = copy @content
-  run_steps(saver, route, :rewriting, edit content, convert)
+  if route.steps.is_empty() { return target.wrap(@original, @version, @content, @known) }
+
+  // Running the steps needs no more of the reader than its sections.
+  saver = Reader {
+    kind: @original.kind,
+    versions: [],
+    sections: @known,
+    read_only_sections: @read_only,
+  }
+
+  as_saved = merged(@original.sections, @content.sections, @known)
+  proof read_only_sections_are_unknown(as_saved, saver)
+  proof read_only_sections_are_unknown(@original.sections, saver)
+  prove saver.read_only_of(as_saved) == saver.read_only_of(@original.sections)
+  prove saver.may_pass_all(as_saved, :rewriting)
+  content = run_steps(saver, route, :rewriting, @content.payload, as_saved, convert)
   target.wrap(@original, route.end(@version), content, @known)
 }
 

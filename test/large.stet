@@ -47,6 +47,21 @@ fn reads_many_sections(count: Size) -> Bool {
     and draft.wrap() == saved
 }
 
+// The steps of a save get them all, and one that's removed is found however late it comes.
+fn converts_with_many_read_only_sections(count: Size) -> Bool {
+  sections = List.filled_by(count, i => Section { name: "s{i}", need: :ignorable })
+  viewer = Reader { ..downgrader(1), read_only_sections: sections.map(section => section.name) }
+  draft = viewer.draft(envelope.wrap("blob", 1, "", sections))
+  counted = draft.wrap_for(:version(0), (_, edit it) => it.payload.extend("{it.sections.size}"))
+  _ = draft.wrap_for(:version(0), (_, edit it) => {
+    _ = it.sections.remove(count - 2)
+  }) catch envelope.UndeclaredSection(stray) {
+    return stray.name == "s{count - 2}" and counted == envelope.wrap("blob", 0, "{count}", sections)
+  }
+
+  false
+}
+
 // Every list that's searched is long here, and so is every list that's looked up in one: known,
 // read-only and unknown sections, those that a step adds, versions, read-only versions and
 // conversions.
@@ -177,6 +192,7 @@ fn main() {
   check("a million sections", () => carries_many_sections(1_000_000))
   check("a million known sections", () => knows_many_sections(1_000_000))
   check("a million read-only sections", () => reads_many_sections(1_000_000))
+  check("the same through a step, twice", () => converts_with_many_read_only_sections(1_000_000))
   check("a million conversions", () => follows_long_route(500_000))
   check("a lossy route of a million steps", () => asks_before_long_route(1_000_000))
   check("half a million of everything", () => handles_all_at_once(500_000))
