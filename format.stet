@@ -130,11 +130,11 @@ proof fn sections_have_total_size(sections: [Section]) {
   claim sections.flat_map(section_bytes).size == total_size(sections)
 }
 
-// If any one byte of a sound envelope is changed, it's refused.
-pub proof fn a_changed_byte_is_refused(saved: [u8], damaged: [u8], at: Size, byte: u8) {
+// If any one byte of a sound envelope is changed, it's refused as damaged.
+pub proof fn a_changed_byte_is_damage(saved: [u8], damaged: [u8], at: Size, byte: u8) {
   require at < saved.size and byte != saved[at] and damaged == saved.with_item_at(at, byte)
 
-  claim if decode(saved) succeeds { decode(damaged) fails }
+  claim if decode(saved) succeeds { decode(damaged) fails :damaged }
 
   end = saved.size - 4
   if at < end { crc.crc32_shows_change(0, saved[..end], at, byte) }
@@ -146,6 +146,11 @@ pub proof fn a_changed_length_is_refused(shorter: [u8], longer: [u8]) {
 
   claim if decode(longer) succeeds { decode(shorter) fails }
   claim if decode(shorter) succeeds { decode(longer) fails }
+
+  // What's left of one is never taken for other data or another revision.
+  claim if decode(longer) succeeds and not shorter.is_empty() {
+    decode(shorter) fails why and why is :damaged | :malformed
+  }
 }
 
 spec fn is_sealed(saved: [u8]) -> Bool {

@@ -48,26 +48,20 @@ test "what's encoded reads back" (header: Header, payload: List<u8>) {
   expect decode(saved) == Decoded { header, payload }
 }
 
-test "a flipped bit is refused, wherever it is" {
+test "a flipped bit is damage, wherever it is" {
   for at in 0..sample().size {
     for bit in 0..8 {
       var saved = sample()
       saved[at] ^= u8(1 << bit)
-      expected: Invalid = match at {
-        0..=3 => :not_an_envelope
-        4 => :unknown_revision(saved[4])
-        else => :damaged
-      }
-
-      expect decode(saved) fails problem and problem == expected
+      expect decode(saved) fails :damaged
     }
   }
 }
 
 test "an envelope that's cut short or has more after it is refused" {
   saved = sample()
-  for size in 0..4 { expect decode(saved[..size]) fails :not_an_envelope }
-  for size in 4..saved.size { expect decode(saved[..size]) fails :damaged }
+  expect decode([]) fails :not_an_envelope
+  for size in 1..saved.size { expect decode(saved[..size]) fails :damaged }
   expect decode(saved + [0]) fails :damaged
 }
 
