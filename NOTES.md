@@ -30,6 +30,8 @@
     a save that fits.
 14. Saving never changes the draft, so I can try again with another limit.
 15. By the same steps, a draft or an upgrade gives the payload that reading gives, or it fails.
+16. An envelope with one changed byte, or that's cut short but not empty, is never taken for other
+    data or another revision.
 
 ## Other rules
 - Converting in memory in order to read is a read, and wrapping the result again is a write. So an
@@ -62,7 +64,6 @@
   then the one whose conversions were declared first.
 - A refusal names the first of these that applies: a wrong kind, the first unknown necessary section,
   no route.
-- Bytes whose first four are damaged or missing, as in an empty file, are `:not_an_envelope`.
 - Bytes after an envelope, an unknown layout revision and an unknown need are all refused.
 - The versions that a saver lists play no part in the route to a target. So an upgrade whose start
   meets the target gives the same bytes, even if the saver knows nothing of that version.

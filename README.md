@@ -182,13 +182,19 @@ Numbers are unsigned and big-endian. A *sized* field is an 8-byte count, and the
 | Payload | sized |
 | Checksum | 4, the CRC-32 (as in zlib) of all that's before it |
 
-The checksum catches accidents, and not forgery. An envelope is handled whole, in memory, and an
-upgrade holds the payload three times: the original, the converted copy and the result. It holds a
-section's bytes up to five times, so put bulk in the payload. The sections are checked again after
-each step of a route, which also takes a pass over the names that the reader lists. A draft keeps a
-copy of its reader's conversions, and `wrap_for` converts a copy of its content. Each member of an
-audience takes a pass over the finished envelope's sections. A save with a limit first makes the
-whole envelope, and if that's too large, reads it back and writes the smaller one.
+The checksum catches accidents, and not forgery. Bytes are `:damaged` if just one of their first five
+is wrong, and the checksum is right once that's put right. So are one, two or three bytes that start
+the magic. Worse damage can't be told from other data: if two of the first five bytes are wrong, or
+one is and there's other damage too, you get `:not_an_envelope`, or `:unknown_revision` if the magic
+is whole. An empty file is `:not_an_envelope` too. Allow for that before you import such bytes.
+
+An envelope is handled whole, in memory, and an upgrade holds the payload three times: the original,
+the converted copy and the result. It holds a section's bytes up to five times, so put bulk in the
+payload. The sections are checked again after each step of a route, which also takes a pass over the
+names that the reader lists. A draft keeps a copy of its reader's conversions, and `wrap_for`
+converts a copy of its content. Each member of an audience takes a pass over the finished envelope's
+sections. A save with a limit first makes the whole envelope, and if that's too large, reads it back
+and writes the smaller one.
 
 ## What's proved
 
@@ -213,7 +219,8 @@ as unknown for rewriting or upgrading. Rules 1 to 8 and 15 are about calls with 
    sections, what `draft` returns and `upgrade` writes.
    `content.section` finds the first section with exactly that name. An envelope is refused if any
    one byte is changed, if it's cut short, or if it has more after it. The `Invalid` that's given is
-   true of the bytes, so only those that don't start with the magic are `:not_an_envelope`.
+   true of the bytes, as "The layout" has it, so none that start with the magic are
+   `:not_an_envelope`.
 6. A reader that has the right kind, the necessary sections and any route is never refused, and it
    gets the version at the route's end, which is one that it declared. `read`, `draft` and `upgrade`
    only fail for bad bytes, with the verdict's refusal, with a step's failure, or because a step
@@ -258,6 +265,8 @@ as unknown for rewriting or upgrading. Rules 1 to 8 and 15 are about calls with 
 15. `draft` and `upgrade` start their steps from just what `read` does, and pass it on as in 5. So if
     your steps depend only on what they're given, the same ones make the same payload. Neither call
     succeeds unless the last step left the read-only sections as they were.
+16. An envelope with any one byte changed is `:damaged`. So is one that's cut short but not empty,
+    unless what's left happens to end in its own checksum, and then it's `:malformed`.
 
 No bytes, reader, target or limit can make any call in the table of calls, or `draft.wrap`, panic or run
 forever.

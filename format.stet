@@ -15,6 +15,9 @@ const magic: [u8; 4] = [0x89, 'E', 'N', 'V']
 // The revision of this layout, which has nothing to do with a payload's version.
 const revision: u8 = 1
 
+// What every envelope of this revision starts with.
+const start: [u8; 5] = [magic[0], magic[1], magic[2], magic[3], revision]
+
 // The version of a payload. The numbers needn't be consecutive.
 pub type Version = u32
 
@@ -137,6 +140,7 @@ pub proof fn a_changed_byte_is_damage(saved: [u8], damaged: [u8], at: Size, byte
   claim if decode(saved) succeeds { decode(damaged) fails :damaged }
 
   end = saved.size - 4
+  if at < 5 and is_sealed(saved) { prove damaged.with_item_at(at, start[at]) == saved }
   if at < end { crc.crc32_shows_change(0, saved[..end], at, byte) }
 }
 
@@ -161,9 +165,17 @@ spec fn is_sealed(saved: [u8]) -> Bool {
     and big_endian(saved[end..]) == crc.crc32_of(0, saved[..end])
 }
 
+// Whether the bytes end within the magic, or would be sealed but for one of their first five.
+spec fn is_damaged_at_start(saved: [u8]) -> Bool {
+  (1 <= saved.size <= 3 and magic.starts_with(saved)) or any at in 0..min(5, saved.size) {
+    saved[at] != start[at] and is_sealed(saved.with_item_at(at, start[at]))
+  }
+}
+
 // Whether this is the first thing that's wrong with bytes that were refused. A caller may take
-// `not_an_envelope` for data from before it used envelopes, so damage past the magic is never that.
+// `not_an_envelope` for data from before it used envelopes, so damage that shows is never that.
 spec fn is_first_fault(why: Invalid, saved: [u8]) -> Bool {
+  if is_damaged_at_start(saved) { return why == :damaged }
   match why {
     :not_an_envelope => not saved.starts_with(magic)
     :unknown_revision(found) =>
@@ -180,6 +192,7 @@ fn checked_body(saved: [u8]) -> [u8] fails Invalid {
   claim if succeeds { result == saved[5..saved.size - 4] }
   claim if fails Invalid(why) { is_first_fault(why, saved) }
 
+  if has_damaged_start(saved) { fail :damaged }
   if not saved.starts_with(magic) { fail :not_an_envelope }
   if saved.size < 9 { fail :damaged }
 
@@ -188,6 +201,23 @@ fn checked_body(saved: [u8]) -> [u8] fails Invalid {
   end = saved.size - 4
   if saved.be32(end) != crc.crc32(0, saved[..end]) { fail :damaged }
   saved[5..end]
+}
+
+// The checksum covers the magic and the revision, so it can tell a slip there from other data.
+fn has_damaged_start(saved: [u8]) -> Bool {
+  claim result == is_damaged_at_start(saved)
+
+  if saved.size < 9 { return 1 <= saved.size <= 3 and magic.starts_with(saved) }
+  at = saved.common_prefix(start).size
+  if at == 5 or saved[at + 1..5] != start[at + 1..] { return false }
+
+  end = saved.size - 4
+  spec mended = saved.with_item_at(at, start[at])
+  prove mended[..end] == start + saved[5..end] and mended[end..] == saved[end..]
+  proof crc.crc32_of_concatenation(0, start, saved[5..end])
+  is_right = saved.be32(end) == crc.crc32(crc.crc32(0, start), saved[5..end])
+  prove is_right == is_sealed(mended)
+  is_right
 }
 
 spec fn header_bytes(header: Header) -> List<u8> {
