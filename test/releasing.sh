@@ -35,3 +35,46 @@ fn main() {
 }
 END
 done
+
+# This makes every call and words every failure, for any bytes, reader, target and limit. Add any new
+# call to it.
+expect_release 44 <<'END'
+must not panic
+
+import vendor/envelope { Content, Conversion, Reader, Target }
+
+data Broken {}
+
+fn convert(step: Conversion, edit content: Content) {
+  if step.is_lossy { fail Broken {} }
+  content.sections.reverse()
+}
+
+fn make_each_call(reader: Reader, saved: [u8], target: Target, limit: Int) -> Int {
+  header = envelope.inspect(saved)
+  if reader.verdict(header, :reading) is :upgrade_first(route) { _ = route.is_lossy() }
+  _ = reader.read(saved).content.section(header.kind)
+  _ = reader.read(saved, convert)
+  _ = reader.upgrade(saved, convert, allow_loss: true)
+  _ = reader.route_for(header, target)
+  _ = reader.upgrade_for(saved, target, convert)
+
+  draft = reader.draft(saved, convert)
+  _ = draft.route_for(target)
+  _ = draft.wrap_for(target, convert)
+  _ = draft.wrap_within(limit)
+  _ = draft.wrap_for_within(target, limit, convert)
+  draft.wrap().size
+}
+
+fn main() {
+  conversions = [envelope.lossless(0, 1), envelope.lossy(2, 1)]
+  notes = Reader { kind: "note", versions: [1], conversions }
+  size = make_each_call(notes, envelope.wrap("note", 1, "tea"), :version(1), 44) catch problem {
+    Console.print("{problem}")
+    return
+  }
+
+  Console.print("{size}")
+}
+END
