@@ -307,3 +307,5 @@ forever.
   thousand conversions each, and a save that leaves out a million sections.
 - That another project can add the package, make each call, run the first example above and compile
   the others, in test/importing.sh.
+- That a program which says `must not panic` can make each call and be released, in
+  test/releasing.sh.

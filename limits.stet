@@ -79,7 +79,16 @@ pub fn Draft.wrap_within(self, limit: Int) -> Fitted fails UndeclaredSection | T
 
   claim if fails UndeclaredSection(stray) { @wrap() fails problem and problem == stray }
 
-  fit(@wrap(), @known, limit)
+  wrap_and_fit(self, limit)
+}
+
+// This is apart from `wrap_within`, because beside that one's claims, a caller's release can't rule
+// out the panic. test/releasing.sh checks that it can here.
+fn wrap_and_fit(draft: Draft, limit: Int) -> Fitted fails UndeclaredSection | TooLarge {
+  claim never panics
+  claim terminates
+
+  fit(draft.wrap(), draft.known, limit) catch Invalid(_) { panic("what was just wrapped is sound") }
 }
 
 // Saves as `wrap_for` does, and then makes what the steps left fit as `wrap_within` does.
@@ -105,28 +114,35 @@ pub fn Draft.wrap_for_within<E>(
 
   whole = @wrap_for(target, convert, allow_loss)
   spec before = format.decode(whole)
-  fitted = fit(whole, @known, limit)
+  fitted = fit(whole, @known, limit) catch Invalid(_) { panic("what was just wrapped is sound") }
   proof trimming_serves_target(target, format.decode(fitted.bytes), before, @known)
   fitted
 }
 
 // This works on the finished envelope. Taking sections out of the content instead would move the
 // rest into their places, and so past the unknown ones.
-fn fit(take whole: List<u8>, known: [Text], limit: Int) -> Fitted fails TooLarge {
-  proved require format.decode(whole) succeeds
+//
+// It takes any bytes, because under a `proved require`, its `never panics` would be of no use in
+// the release of a program that says `must not panic`.
+fn fit(take whole: List<u8>, known: [Text], limit: Int) -> Fitted fails Invalid | TooLarge {
   claim never panics
   claim terminates
-  claim if succeeds { is_fitted(result, old whole, known, limit) }
+  claim if fails Invalid(_) { format.decode(old whole) fails }
+  claim if succeeds and format.decode(old whole) succeeds {
+    is_fitted(result, old whole, known, limit)
+  }
+
   claim if fails TooLarge(why) { is_too_large(why, old whole, known, limit) }
 
-  spec before = format.decode(whole)
-  proof format.sections_add_to_size(before.header, before.payload)
-  spec all = List.filled(before.header.sections.size, true)
-  proof all_stay(before.header.sections, all)
-  proof fixed_sections_stay(before.header.sections, all, known)
+  proof untrimmed_is_trimmed(whole, known)
   if whole.size <= limit { return Fitted { bytes: whole, left_out: [] } }
 
-  found = format.decode(whole) catch _ { panic("what was just wrapped is sound") }
+  found = format.decode(whole)
+  spec before = found
+  proof format.sections_add_to_size(found.header, found.payload)
+  spec all = List.filled(found.header.sections.size, true)
+  proof all_stay(found.header.sections, all)
+  proof fixed_sections_stay(found.header.sections, all, known)
   sections = found.header.sections
   var size: Int = whole.size, stays = List.filled(sections.size, true), left_out = List<Text>()
   spec bare = whole.size - format.total_size(sections)

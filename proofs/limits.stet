@@ -10,6 +10,14 @@ proof fn all_stay(sections: [Section], stays: [Bool]) {
   if sections.size > 0 { all_stay(sections[..sections.size - 1], stays) }
 }
 
+proof fn untrimmed_is_trimmed(whole: [u8], known: [Text]) {
+  claim if format.decode(whole) returns found { is_trimmed(found, found, known) }
+
+  if format.decode(whole) returns found {
+    all_stay(found.header.sections, List.filled(found.header.sections.size, true))
+  }
+}
+
 proof fn one_goes(sections: [Section], stays: [Bool], at: Size) {
   require at < stays.size and stays[at]
 
