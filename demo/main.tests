@@ -45,3 +45,22 @@ test "an item that version 1 can't hold isn't split in two" {
   saved = envelope.wrap("shopping-list", 1, "tea")
   expect add_shared_item(saved, "jam, seedless") fails BadList {}
 }
+
+test "a version 1 item that version 2 can't hold isn't split or joined to another" {
+  saved = envelope.wrap("shopping-list", 1, each("salt | pepper,tea", "salt |,tea"))
+  expect add_item(saved, "jam") fails BadList(why) and "{why}" == "the list can't be converted"
+  expect add_shared_item(saved, "jam") fails BadList {}
+}
+
+test "an item that's added isn't split, and takes nothing from the one before it" {
+  (list, item) = each(("tea,salt |", "jam"), ("tea", "jam | honey"))
+  saved = envelope.wrap("shopping-list", 1, list)
+  expect add_item(saved, item) fails BadList {}
+  expect add_shared_item(saved, item) fails BadList {}
+}
+
+test "a bar that separates nothing is kept" {
+  list = each("tea,milk", "salt|pepper,tea", "salt,| tea")
+  expect add_shared_item(envelope.wrap("shopping-list", 1, list), "jam")
+    == envelope.wrap("shopping-list", 1, "{list},jam")
+}
