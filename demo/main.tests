@@ -64,3 +64,58 @@ test "a bar that separates nothing is kept" {
   expect add_shared_item(envelope.wrap("shopping-list", 1, list), "jam")
     == envelope.wrap("shopping-list", 1, "{list},jam")
 }
+
+// Returns every text of up to six of the characters that matter to a list.
+fn short_lists() -> List<Text> {
+  var lists: List<Text> = [""], longest: List<Text> = [""]
+  for _ in 0..6 {
+    longest = longest.flat_map(list => ["a", " ", "|", ","].map(next => list + next))
+    lists.extend(longest)
+  }
+
+  lists
+}
+
+fn items_in(saved: [u8]) -> List<Text> {
+  opened = Reader { kind: "shopping-list", versions: [1, 2] }.read(saved)
+  separator = if opened.version == 1 { "," } else { " | " }
+  opened.content.payload.utf8_lossy().split_text(separator).map(item => copy item)
+}
+
+// Whether a list of these items would be read back as the same ones.
+fn fits_version(items: [Text], version: u32) -> Bool {
+  payload = items.join(if version == 1 { "," } else { " | " })
+  items_in(envelope.wrap("shopping-list", version, payload)) == items
+}
+
+test "a lossless step keeps a list's items, and only fails if the new version can't hold them" {
+  (from, to) = each<(u32, u32)>((1, 2), (2, 1))
+  for list in short_lists() {
+    saved = envelope.wrap("shopping-list", from, list)
+    converted = list_reader.upgrade_for(saved, :version(to), convert) catch BadList(_) {
+      expect not fits_version(items_in(saved), to)
+      continue
+    }
+
+    expect items_in(converted) == items_in(saved)
+  }
+}
+
+test "adding an item keeps the others, and only fails if the list can't hold them all" {
+  is_shared = each(false, true)
+  item = each("jam", "| jam")
+  for list in short_lists() {
+    saved = envelope.wrap("shopping-list", 1, list)
+    items = items_in(saved) + [item]
+    updated = (if is_shared {
+      add_shared_item(saved, item)
+    } else {
+      add_item(saved, item)
+    }) catch BadList(_) {
+      expect not fits_version(items, 2)
+      continue
+    }
+
+    expect items_in(updated) == items
+  }
+}
