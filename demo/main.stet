@@ -23,17 +23,31 @@ const list_reader = Reader {
 
 const older_release = Reader { kind: "shopping-list", versions: [1] }
 
+// Fails unless the list would be read back as these items. One that holds the separator would be
+// split in two, and one that ends with part of it could lose that to the next.
+fn list_of(items: [Str], separator: Str) -> Text {
+  list = items.join(separator)
+  if list.split_text(separator) != items { fail BadList {} }
+  list
+}
+
 fn convert(step: Conversion, edit content: Content) {
   text = content.payload.utf8() else fail BadList {}
   converted = match (step.from, step.to) {
-    (1, 2) => text.replace(",", " | ")
-    // Version 1 can't hold an item that has a comma, and a lossless step mustn't split it in two.
-    (2, 1) if not text.has(',') => text.replace(" | ", ",")
+    (1, 2) => list_of(text.split_text(","), " | ")
+    (2, 1) => list_of(text.split_text(" | "), ",")
     (3, 2) => text.split('|').map(item => copy item.cut(':').0.trim()).join(" | ")
     else => fail BadList {}
   }
 
   content.payload = converted.into_bytes()
+}
+
+// Fails if version 2 can't hold the longer list.
+fn append_item(edit content: Content, item: Str) {
+  text = content.payload.utf8_lossy()
+  _ = list_of(text.split_text(" | ") + [item], " | ")
+  content.payload.extend(" | {item}")
 }
 
 // Returns the bytes to save in place of `saved`.
@@ -45,7 +59,7 @@ fn add_item(saved: [u8], item: Str) -> List<u8> {
     list_reader.draft(saved, convert, allow_loss: true)
   }
 
-  draft.content.payload.extend(" | {item}")
+  append_item(edit draft.content, item)
   draft.wrap()
 }
 
@@ -57,7 +71,7 @@ fn add_shared_item(saved: [u8], item: Str) -> List<u8> {
   ])
 
   var draft = list_reader.draft(saved, convert)
-  draft.content.payload.extend(" | {item}")
+  append_item(edit draft.content, item)
   draft.wrap_for(both, convert)
 }
 
