@@ -27,3 +27,34 @@ test "a control character in a section's name is shown as an escape in each fail
     and "{why}" == `the reader doesn't declare the section \u001b[2Jé`
     and why.name == name
 }
+
+// Returns the words of each failure that shows an envelope's text.
+fn words_with(text: Str) -> List<Text> {
+  kind = Refusal.wrong_kind(text)
+  section = Refusal.unknown_section(text)
+  [
+    "{kind}",
+    "{section}",
+    "{UndeclaredSection { name: text }}",
+    "{MemberWouldRefuse { member: 0, refusal: kind }}",
+    "{MemberWouldRefuse { member: 0, refusal: section }}",
+  ]
+}
+
+fn expected_for(code: Int, character: Char) -> Text {
+  is_escaped = code <= 31 or 127 <= code <= 159 or code == 8232 or code == 8233
+  if is_escaped { `\u` + code.to_radix(16, 4) } else { "{character}" }
+}
+
+test "each failure escapes every line break and control character, and nothing else" {
+  for block in 0..0x1100 {
+    var text = "", expected = ""
+    for code in block * 256..(block + 1) * 256 {
+      character = Char.of(u32(code)) else continue
+      text.push_char(character)
+      expected.add(expected_for(code, character))
+    }
+
+    expect words_with(text) == words_with("").map(start => start + expected)
+  }
+}
