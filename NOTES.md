@@ -32,6 +32,7 @@
 15. By the same steps, a draft or an upgrade gives the payload that reading gives, or it fails.
 16. An envelope with one changed byte, or that's cut short but not empty, is never taken for other
     data or another revision.
+17. No envelope can put a line break or a control character into the words of the package's failures.
 
 ## Other rules
 - Converting in memory in order to read is a read, and wrapping the result again is a write. So an
@@ -50,6 +51,8 @@
 - If the last step does several wrong things, the failure names a necessary undeclared section
   first, then a read-only one that it disturbed, and then any other undeclared one.
 - Kinds and section names are compared byte for byte, and may be any text. A version is any u32.
+- A backslash in a kind or a name isn't escaped in a failure's words, so only the failure itself
+  tells a line feed from a name that spells out `\u000a`.
 - Several sections may share a name. Each is judged by its own need, and `content.section` returns
   the first.
 - On rewriting, the reader's sections take the places of the known ones in order, and any more go at

@@ -65,6 +65,10 @@ To write a section that you add, in a conversion or an edit, list it in the read
 Otherwise writing it fails with `UndeclaredSection`, and so does a call as soon as a step adds an
 unknown one that guards that call's use.
 
+A failure's words are safe to log. Where they show a kind or a section's name, each character from
+U+0000 to U+001F or from U+007F to U+009F, and U+2028 and U+2029, appears as `\u` and four lowercase
+hex digits. The failure itself holds the exact text.
+
 A `Reader` lists the `versions` that it reads and writes, any `read_only_versions`, the names of the
 `sections` that it knows, any `read_only_sections`, and its `conversions`, each `lossless(from, to)`
 or `lossy(from, to)`. A read-only section, such as a signature that you can check but can't make, is
@@ -267,6 +271,8 @@ as unknown for rewriting or upgrading. Rules 1 to 8 and 15 are about calls with 
     succeeds unless the last step left the read-only sections as they were.
 16. An envelope with any one byte changed is `:damaged`. So is one that's cut short but not empty,
     unless what's left happens to end in its own checksum, and then it's `:malformed`.
+17. The words of a `Refusal`, an `UndeclaredSection` and a `MemberWouldRefuse` have no line break or
+    control character, whatever they hold. The package's other failures hold no text.
 
 No bytes, reader, target or limit can make any call in the table of calls, or `draft.wrap`, panic or run
 forever.
@@ -301,10 +307,10 @@ forever.
 - The whole order of a save's failures, which section a member's refusal names if several bar it,
   and that `wrap_for` fails with `NoConverter` if it needs a `convert` and has none.
 - That `allow_loss` is false if it's left out.
-- The words of each failure.
+- The words of each failure, and how they show each character of Unicode.
 - Size and speed: test/large.stet runs a 256 MiB payload, a million sections that are known,
   read-only or unknown, a million conversions, a million members, a hundred members with ten
-  thousand conversions each, and a save that leaves out a million sections.
+  thousand conversions each, a save that leaves out a million sections, and a kind of 16 MiB.
 - That another project can add the package, make each call, run the first example above and compile
   the others, in test/importing.sh.
 - That a program which says `must not panic` can make each call and be released, in

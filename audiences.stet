@@ -20,7 +20,15 @@ NoSuitableVersion is Shown {
 pub data MemberWouldRefuse { member: Size, refusal: Refusal }
 
 MemberWouldRefuse is Shown {
-  fn text(self) -> Text { "member {@member} would refuse it: {@refusal}" }
+  fn text(self) -> Text {
+    claim words.is_one_line(result)
+
+    opening = "member {@member} would refuse it: "
+    reason = @refusal.text()
+    proof words.ascii_is_one_line(opening)
+    proof utf8_chars_join(opening, reason)
+    opening + reason
+  }
 }
 
 // Whether each member has this kind, and can open this version as it is or without loss.

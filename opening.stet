@@ -28,7 +28,11 @@ pub data Opened { version: Version, content: Content, route: Route }
 pub data UndeclaredSection { name: Text }
 
 UndeclaredSection is Shown {
-  fn text(self) -> Text { "the reader doesn't declare the section {@name}" }
+  fn text(self) -> Text {
+    claim words.is_one_line(result)
+
+    words.with_name("the reader doesn't declare the section ", @name)
+  }
 }
 
 // A conversion had to be run, and the call was given no function to run it.

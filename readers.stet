@@ -4,6 +4,7 @@ part opening, rewriting, read_only, targets, audiences, limits, proofs/limits
 
 import ./format { Header, Invalid, Need, Section, Version }
 import ./routes { Conversion, Route }
+import ./words
 
 // What a program understands of one kind of payload.
 pub data Reader {
@@ -31,10 +32,16 @@ pub type Refusal = wrong_kind(Text) | unknown_section(Text) | no_route(Version)
 
 Refusal is Shown {
   fn text(self) -> Text {
+    claim words.is_one_line(result)
+
     match self {
-      :wrong_kind(kind) => "the envelope holds another kind of payload, {kind}"
-      :unknown_section(name) => "the envelope needs the unknown section {name}"
-      :no_route(version) => "no conversions lead from version {version} to one that can be used"
+      :wrong_kind(kind) => words.with_name("the envelope holds another kind of payload, ", kind)
+      :unknown_section(name) => words.with_name("the envelope needs the unknown section ", name)
+      :no_route(version) => {
+        line = "no conversions lead from version {version} to one that can be used"
+        proof words.ascii_is_one_line(line)
+        line
+      }
     }
   }
 }

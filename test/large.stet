@@ -187,6 +187,15 @@ fn leaves_out_many_sections(size: Size, count: Size) -> Bool {
     and draft.wrap_for_within(:version(0), smallest.size, (_, edit _) => {}).left_out == names
 }
 
+fn words_long_kind(size: Size) -> Bool {
+  saved = envelope.wrap("\né".repeat(size / 3), 1, "")
+  _ = downgrader(1).read(saved) catch envelope.Refusal(why) {
+    return "{why}".ends_with(`\u000aé`.repeat(size / 3))
+  }
+
+  false
+}
+
 fn main() {
   check("a payload of 256 MiB", () => upgrades_large_payload(256 << 20))
   check("a million sections", () => carries_many_sections(1_000_000))
@@ -200,4 +209,5 @@ fn main() {
   check("a million members", () => names_last_of_many_members(1_000_000, 1_000_000))
   check("a large draft for a hundred members", () => saves_large_draft(256 << 20, 1_000_000))
   check("a million sections left out, twice", () => leaves_out_many_sections(256 << 20, 1_000_000))
+  check("the words for a kind of 16 MiB", () => words_long_kind(16 << 20))
 }
