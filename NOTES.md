@@ -1,10 +1,7 @@
 # Notes
 
 ## Open questions
-- Should a size limit be able to leave out an ignorable section that the saver doesn't know, or knows
-  only for reading? The ticket for limits says just "ignorable sections", but rules 2 and 8 forbid
-  losing those, and SPEC.md says that they're carried forward. So they stay, even if the save then
-  can't fit. To let a limit leave one out, list its name in the reader's `sections`.
+None.
 
 ## Rules that must always hold
 1. My data is never opened by a program that doesn't know a section necessary for reading it, and
@@ -33,6 +30,8 @@
 16. An envelope with one changed byte, or that's cut short but not empty, is never taken for other
     data or another revision.
 17. No envelope can put a line break or a control character into the words of the package's failures.
+18. A limit never leaves out a section that the saver doesn't know, or knows only for reading, even
+    if the save then can't fit.
 
 ## Other rules
 - Converting in memory in order to read is a read, and wrapping the result again is a write. So an

@@ -204,7 +204,7 @@ and writes the smaller one.
 
 The numbers are those of the rules in NOTES.md. A read-only section counts as known for reading, and
 as unknown for rewriting or upgrading. Rules 1 to 8 and 15 are about calls with no target and no limit,
-9 to 11 about those with just a target, and 12 and 13 about those with a limit.
+9 to 11 about those with just a target, and 12, 13 and 18 about those with a limit.
 
 1. `read`, `draft` and `upgrade` never return a payload, or pass it to `convert`, if it's of another
    kind or has an unknown section that guards that use, whether it was saved or a step added it.
@@ -273,6 +273,7 @@ as unknown for rewriting or upgrading. Rules 1 to 8 and 15 are about calls with 
     unless what's left happens to end in its own checksum, and then it's `:malformed`.
 17. The words of a `Refusal`, an `UndeclaredSection` and a `MemberWouldRefuse` have no line break or
     control character, whatever they hold. The package's other failures hold no text.
+18. `wrap_within` and `wrap_for_within` keep every unknown or read-only section, as in 13.
 
 No bytes, reader, target or limit can make any call in the table of calls, or `draft.wrap`, panic or run
 forever.

@@ -1,4 +1,5 @@
 # Reviews
+Gaps 3, 7, 8 and 15 below have since been mended, and the owner has made gap 1 a rule.
 
 ## 2027-01-07, after "Make a save fit a size limit"
 No bug was found.
