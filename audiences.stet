@@ -26,7 +26,6 @@ MemberWouldRefuse is Shown {
     opening = "member {@member} would refuse it: "
     reason = @refusal.text()
     proof words.ascii_is_one_line(opening)
-    proof utf8_chars_join(opening, reason)
     opening + reason
   }
 }

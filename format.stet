@@ -140,7 +140,6 @@ pub proof fn a_changed_byte_is_damage(saved: [u8], damaged: [u8], at: Size, byte
   claim if decode(saved) succeeds { decode(damaged) fails :damaged }
 
   end = saved.size - 4
-  if at < 5 and is_sealed(saved) { prove damaged.with_item_at(at, start[at]) == saved }
   if at < end { crc.crc32_shows_change(0, saved[..end], at, byte) }
 }
 
@@ -213,8 +212,6 @@ fn has_damaged_start(saved: [u8]) -> Bool {
 
   end = saved.size - 4
   spec mended = saved.with_item_at(at, start[at])
-  prove mended[..end] == start + saved[5..end] and mended[end..] == saved[end..]
-  proof crc.crc32_of_concatenation(0, start, saved[5..end])
   is_right = saved.be32(end) == crc.crc32(crc.crc32(0, start), saved[5..end])
   prove is_right == is_sealed(mended)
   is_right

@@ -129,13 +129,16 @@ fn run_steps<E>(
 
   // They get the same for any purpose, or a rewrite could save another payload than a read shows.
   var content = Content { payload, sections: reader.known_among(sections, :reading) }
+
+  // In a rewrite, the read-only ones are all ignorable, or it would have been refused.
   prove reader.may_pass_all(content.sections, purpose)
+
+  // The last is run apart, which lets a proof see that what's judged below is what it left.
   prove route.steps == route.steps[..route.steps.size - 1] + [last]
   for step in route.steps[..route.steps.size - 1] {
     run_step(reader, step, purpose, edit content, convert)
   }
 
-  // The last is run apart, which lets a proof see that what's judged next is what it left.
   run_step(reader, last, purpose, edit content, convert)
   if purpose == :rewriting { reader.withdraw_read_only(edit content.sections, sections) }
   content

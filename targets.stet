@@ -198,7 +198,6 @@ pub fn Draft.wrap_for<E>(
   check_declared(@content.sections, @known)
   route = @route_for(target)
   check_consent(route, allow_loss)
-
   if route.steps.is_empty() { return target.wrap(@original, @version, @content, @known) }
 
   // Running the steps needs no more of the reader than its sections.
@@ -212,7 +211,11 @@ pub fn Draft.wrap_for<E>(
   as_saved = merged(@original.sections, @content.sections, @known)
   proof read_only_sections_are_unknown(as_saved, saver)
   proof read_only_sections_are_unknown(@original.sections, saver)
+
+  // Saving keeps the read-only sections, so the steps are judged against the original's.
   prove saver.read_only_of(as_saved) == saver.read_only_of(@original.sections)
+
+  // A draft has no necessary section that its reader can't write.
   prove saver.may_pass_all(as_saved, :rewriting)
   content = run_steps(saver, route, :rewriting, @content.payload, as_saved, convert)
   target.wrap(@original, route.end(@version), content, @known)

@@ -18,9 +18,9 @@ pub fn with_name(opening: Str, name: Str) -> Text {
   claim terminates
   claim if is_plain_ascii(opening) { is_one_line(result) }
 
-  proof ascii_is_one_line(opening)
   var words = copy opening
   for character in name.chars {
+    // Neither an escape nor a character that needs none can break the line.
     invariant if is_plain_ascii(opening) { is_one_line(words) }
 
     code = Int(character)
@@ -28,7 +28,6 @@ pub fn with_name(opening: Str, name: Str) -> Text {
       escape = "\\u{code.hex(4)}"
       prove is_plain_ascii(escape)
       proof ascii_is_one_line(escape)
-      proof utf8_chars_join(words, escape)
       words.add(escape)
     } else {
       proof utf8_push(words, code)
