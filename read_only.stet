@@ -66,6 +66,11 @@ fn first_disturbed(before: [Section], after: [Section]) -> Text? {
   if named(before, now.name) == named(after, now.name) { was.name } else { now.name }
 }
 
-fn named(sections: [Section], name: Str) -> List<Section> {
-  sections.filter(section => section.name == name)
+// Returns the need and the bytes of each section that has this name, without copying the bytes.
+fn named(sections: [Section], name: Str) -> List<(Need, [u8])> {
+  from sections
+
+  sections.filter_map(section => {
+    if section.name == name { (section.need, section.bytes[..]) } else { none }
+  })
 }
