@@ -202,87 +202,36 @@ and writes the smaller one.
 
 ## What's proved
 
-The numbers are those of the rules in NOTES.md. A read-only section counts as known for reading, and
-as unknown for rewriting or upgrading. Rules 1 to 8 and 15 are about calls with no target and no limit,
-9 to 11 about those with just a target, and 12, 13 and 18 about those with a limit.
-
-1. `read`, `draft` and `upgrade` never return a payload, or pass it to `convert`, if it's of another
-   kind or has an unknown section that guards that use, whether it was saved or a step added it.
-2. A draft is wrapped with exactly its content, and with every unknown section of the original,
-   unchanged and in order. An upgrade keeps those sections too. If no conversion is needed,
-   `upgrade` returns the same bytes, and a draft whose sections weren't edited keeps them all in
-   their places.
-3. A verdict's route is made of the reader's own conversions. No other route has fewer lossy steps,
-   or as many and fewer steps in all, so a lossless one always wins. `read`, `draft` and `upgrade`
-   run the verdict's steps once each, in order, and no others.
-4. After a step fails, no other is run, nothing is returned, and the caller gets that failure. The
-   original can't change, since every call only borrows it.
-5. What `wrap` is given is what `inspect` and `read` find, and no other bytes decode to it. The
-   first step gets the payload and all the known and read-only sections, and each later one gets
-   what the last one left. What's left at the end is what `read` returns, and without the read-only
-   sections, what `draft` returns and `upgrade` writes.
-   `content.section` finds the first section with exactly that name. An envelope is refused if any
-   one byte is changed, if it's cut short, or if it has more after it. The `Invalid` that's given is
-   true of the bytes, as "The layout" has it, so none that start with the magic are
-   `:not_an_envelope`.
-6. A reader that has the right kind, the necessary sections and any route is never refused, and it
-   gets the version at the route's end, which is one that it declared. `read`, `draft` and `upgrade`
-   only fail for bad bytes, with the verdict's refusal, with a step's failure, or because a step
-   added an unknown section that guards that use. `draft` and `upgrade` also fail for loss that
-   isn't allowed, or if the last step disturbed the read-only sections, and `upgrade` if it left any
-   that the reader doesn't list. A refusal names the first reason that applies. A call that gets as
-   far as a step, and has no `convert`, fails with `NoConverter`.
-7. `draft` and `upgrade` never run a lossy step unless `allow_loss` is true. They fail with
-   `LossNotAllowed` just when it's false and the verdict's route is lossy. Then no step has been
-   run, and the failure holds the route's first lossy one.
-8. What `draft.wrap` and `upgrade` return has the same read-only sections as the original, in the
-   same order, whatever the steps and edits did. They return nothing if one of those is necessary.
-9. For what `wrap_for` or `upgrade_for` saves for an audience, no member's verdict is a refusal or a
-   lossy route. The version is proved to suit them, and the sections are checked on every call.
-10. What they save for a named version is in that version.
-11. For any target:
-    - `route_for` gives a route of the saver's own conversions to a version that meets the target,
-      and an empty one if the start does. No other has fewer lossy steps, or as many and fewer in
-      all. It only fails if the saver has the wrong kind, lacks a necessary section or has no such
-      route, and `NoSuitableVersion` names the member that rules out the last reachable version.
-    - A save runs that route's steps once each, in order, and no others. No step gets, and nothing
-      is saved with, a necessary section that the saver can't write. The content passes from the
-      envelope, or the one that `draft.wrap` would make, through each step to what's written, as in
-      5 and 15. Unknown sections are carried unchanged and in order, and read-only ones are spared
-      as in 8.
-    - A lossy route is stopped before any step, unless that call allows loss. After a step fails, no
-      other is run, and the caller gets that failure. A save only borrows the draft or the bytes.
-    - A save only fails for a reason in the table of failures that's true. `MemberWouldRefuse` comes
-      after all the steps, and names the first member that a section bars, and such a section.
-    - If the saver may rewrite an envelope that meets the target already, and no member would refuse
-      it, `upgrade_for` returns the same bytes.
-12. What `wrap_within` and `wrap_for_within` return is never larger than the limit.
-13. They make the whole envelope once, by `wrap` or `wrap_for`, and then fit it to the limit.
-    - If it's within the limit, they return the same bytes, and `left_out` is empty.
-    - If it isn't, they leave out only ignorable sections that are in the reader's `sections`. The
-      kind, the version and the payload are kept, and the other sections are unchanged and in order.
-    - They fail with `TooLarge` just when it would be over the limit even without all the sections
-      that may go. The failure holds that size and the limit.
-    - What `wrap_for_within` saves still meets its target, as in 9 and 10. That it runs your steps
-      just as `wrap_for` would, once each, and passes their failures on, is only tested.
-14. A save only borrows the draft, so it can't change it.
-15. `draft` and `upgrade` start their steps from just what `read` does, and pass it on as in 5. So if
-    your steps depend only on what they're given, the same ones make the same payload. Neither call
-    succeeds unless the last step left the read-only sections as they were.
-16. An envelope with any one byte changed is `:damaged`. So is one that's cut short but not empty,
-    unless what's left happens to end in its own checksum, and then it's `:malformed`.
-17. The words of a `Refusal`, an `UndeclaredSection` and a `MemberWouldRefuse` have no line break or
-    control character, whatever they hold. The package's other failures hold no text.
-18. `wrap_within` and `wrap_for_within` keep every unknown or read-only section, as in 13.
-
-No bytes, reader, target or limit can make any call in the table of calls, or `draft.wrap`, panic or run
+These hold for any bytes, reader, target and limit, and for a `convert` that may change the content
+in any way, or fail. None of the calls in the table of calls, nor `draft.wrap`, can panic or run
 forever.
+
+- **What you wrap comes back,** from `inspect` and `read`, and no other bytes decode to it. An
+  envelope with one byte changed is `:damaged`. So is one that's cut short but not empty, unless
+  what's left happens to end in its own checksum, and then it's `:malformed`. One with more bytes
+  after it is refused.
+- **Only a reader that understands a payload gets it.** Neither you nor your steps get one of another
+  kind, or with an unknown section that guards that use, even if a step added it. A reader that has
+  the kind, the necessary sections and any route isn't refused, and opens a version that it declared.
+- **The best route is taken.** No other has fewer lossy steps, or as many and fewer in all. A lossy
+  rewrite is stopped before any step, unless that call allows loss.
+- **The route's steps run once each, in order.** The first gets what it would in a read, each later
+  one gets what the last left, and the result is what's returned or saved. After a step fails, no
+  other runs, and you get that failure. No call can change your bytes, and no save your draft.
+- **Every save keeps the unknown and read-only sections,** unchanged and in order. An upgrade that
+  needs no step returns the same bytes.
+- **A save meets its target.** It's in the named version, or in one that suits every member. That no
+  member is barred by a section is checked on every call.
+- **A save is within its limit,** and is the same as with no limit if that fits. Otherwise it only
+  lacks ignorable sections that the reader can write, and it's only `TooLarge` if it wouldn't fit
+  without all of those.
+- **A call only fails for a reason that's true,** and a failure's words have no line break or control
+  character.
 
 ### Where the proofs stop
 
-- The rules about `convert` are proved in proved.stet and the proved_*.stet files, for a converter
-  that may change the content in any way, or fail. Nothing checks that yours is right, that it
-  returns without a panic, or that a step which you call `lossless` loses nothing.
+- Nothing checks that your `convert` is right, that it returns without a panic, or that a step which
+  you call `lossless` loses nothing.
 - What's said of failures holds if `convert` fails with a type of your own. If it passes on one of
   this package's failures, such as from opening an envelope inside the payload, a sound envelope
   may seem to be `:not_an_envelope` or refused. So catch those inside `convert`.
@@ -290,29 +239,23 @@ forever.
   may still fail on what you save.
 - `envelope.wrap` knows no reader. Nothing stops a program from passing it what `read` returned, and
   so saving a lossy conversion or a stale signature. Save changes through a draft.
-- Other damage, to several bytes, is only caught by the checksum and the layout. About one random
-  change in four billion has the right checksum.
-- They rely on the claims of Stet's own libraries, such as its CRC-32, and say nothing of how much
-  time or memory a call takes.
+- Damage to several bytes is only caught by the checksum and the layout. About one random change in
+  four billion has the right checksum.
+- The proofs rely on the claims of Stet's own libraries, such as its CRC-32, and say nothing of how
+  much time or memory a call takes.
 
 ### What's only tested
 
-- That the bytes are laid out as above, against an envelope that was worked by hand.
-- How ties between routes are broken, against a search of every route.
-- Where a reader's sections go among the unknown ones once they've been edited or converted.
-  tests/model.tests compares that, and all of `read`, `draft`, `upgrade`, `route_for`, `wrap_for`,
-  `upgrade_for`, `wrap_within` and `wrap_for_within`, with a plain version.
-- That the read-only section which a failure names is one that the steps disturbed, and not another.
-- Which of the reader's ignorable sections a limit leaves out, that no more go than it takes, and
-  the names in `left_out`.
-- The whole order of a save's failures, which section a member's refusal names if several bar it,
-  and that `wrap_for` fails with `NoConverter` if it needs a `convert` and has none.
-- That `allow_loss` is false if it's left out.
-- The words of each failure, and how they show each character of Unicode.
-- Size and speed: test/large.stet runs a 256 MiB payload, a million sections that are known,
-  read-only or unknown, a million conversions, a million members, a hundred members with ten
-  thousand conversions each, a save that leaves out a million sections, and a kind of 16 MiB.
-- That another project can add the package, make each call, run the first example above and compile
-  the others, in test/importing.sh.
-- That a program which says `must not panic` can make each call and be released, in
-  test/releasing.sh.
+- The layout is tested against an envelope that was worked by hand, and ties between routes against
+  a search of every route.
+- Each call that opens or saves is compared with a plain version, on random cases. That covers where
+  edited or converted sections go among the unknown ones, which sections a limit leaves out, that no
+  more go than it takes, and the names in `left_out`. It also covers the whole order of a save's
+  failures, and which section is named when steps disturb the read-only ones or several bar a member.
+- `wrap_for_within` is proved to fit what one call of `wrap_for` gives. That it hands your `convert`
+  to that call, and passes its failures on, is only tested.
+- Examples test that `allow_loss` is false if it's left out, that `wrap_for` fails with `NoConverter`
+  if it needs a `convert` and has none, and the exact words of each failure.
+- Scripts test that another project can make each call, run the first example above and compile the
+  others, and be released under `must not panic`. They also run a payload of 256 MiB, and a million
+  sections, conversions and members.
