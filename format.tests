@@ -1,4 +1,5 @@
 import codec
+import ./envelope { inspect, wrap }
 
 fn sample_header() -> Header {
   sections = [
@@ -24,6 +25,10 @@ fn sample_body() -> List<u8> {
   copy saved[5..saved.size - 4]
 }
 
+fn bytes_of(hex: Str) -> List<u8> {
+  codec.from_hex(hex.replace(" ", "")) else panic("it's written in hex")
+}
+
 // Saved data depends on these bytes. The checksum was worked out by zlib.
 test "the layout, worked by hand" {
   fields = [
@@ -38,9 +43,17 @@ test "the layout, worked by hand" {
     "16094159",
   ]
 
-  saved = try codec.from_hex(fields.join("").replace(" ", ""))
+  saved = bytes_of(fields.join(""))
   expect sample() == saved
   expect decode(saved) == Decoded { header: sample_header(), payload: "hi" }
+}
+
+test "the smallest envelope, with the highest version" {
+  saved = wrap("", 4294967295, "")
+  expect saved.size == 37
+  expect saved
+    == bytes_of("89454e5601 0000000000000000 ffffffff 0000000000000000 0000000000000000 8186bcd7")
+  expect inspect(saved) == Header { kind: "", version: 4294967295, sections: [] }
 }
 
 test "what's encoded reads back" (header: Header, payload: List<u8>) {
@@ -101,4 +114,16 @@ test "whatever is accepted encodes to the same bytes" (changes: [(u8, u8)]) {
   saved = sealed(body)
   found = decode(saved) catch :malformed { return }
   expect encode(found.header, found.payload) == saved
+}
+
+test "a revision or a wrong first byte is only judged where there's room for a checksum" {
+  (hex, words) = each(
+    ("89454e5602000000", "the envelope is damaged or cut short"),
+    ("89454e560200000000", "the envelope's layout has the unknown revision 2"),
+    ("89454e560137fce77f", "the envelope was written wrongly"),
+    ("88454e560137fce77f", "the envelope is damaged or cut short"),
+    ("88454e5601", "the bytes aren't an envelope"),
+  )
+
+  expect inspect(bytes_of(hex)) fails why and "{why}" == words
 }

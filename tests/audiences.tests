@@ -2,7 +2,9 @@ import envelope {
   LossNotAllowed, MemberWouldRefuse, NoSuitableVersion, Reader, Section, Target, UndeclaredSection,
   inspect, lossless, lossy, wrap,
 }
-import ./helpers { broken_step, ignorable, mark_step, middle, newest, oldest, reading, rewriting }
+import ./helpers {
+  broken_step, editor, ignorable, mark_step, middle, newest, oldest, reading, rewriting,
+}
 
 const tea = wrap("list", 3, "tea")
 const tags = Section { name: "tags", need: :for_writing }
@@ -44,6 +46,15 @@ test "nothing is converted for no members, and the saver is only one if it's lis
     inspect(tea),
     :audience([reading(middle), reading(one_way)]),
   ) fails NoSuitableVersion { member: 1 }
+}
+
+test "a saver that isn't a member may be unable to read its own save" {
+  one_way = Reader { ..editor, conversions: [lossless(2, 1)] }
+  target = Target.audience([reading(Reader { kind: "note", versions: [1] })])
+  saved = one_way.draft(wrap("note", 2, "tea")).wrap_for(target, mark_step)
+  expect saved == wrap("note", 1, "tea 2>1")
+  expect one_way.read(saved, mark_step) fails envelope.Refusal(why)
+    and "{why}" == "no conversions lead from version 1 to one that can be used"
 }
 
 test "a member's lossy conversion doesn't make a version suit it" {

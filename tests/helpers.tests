@@ -13,6 +13,15 @@ pub fn note_reader() -> Reader {
   }
 }
 
+// Writes version 2 of a note, and converts between that and version 1.
+pub const editor = Reader {
+  kind: "note",
+  versions: [2],
+  sections: ["thumb", "undo"],
+  read_only_sections: ["unit"],
+  conversions: [envelope.lossless(1, 2), envelope.lossless(2, 1)],
+}
+
 // The newest release of a list program, which can convert back to the older ones' versions.
 pub const newest = Reader {
   kind: "list",

@@ -2,7 +2,9 @@ import envelope {
   Content, Draft, Fitted, LossNotAllowed, MemberWouldRefuse, Need, NoConverter, NoSuitableVersion,
   Reader, Refusal, Section, TooLarge, UndeclaredSection, lossless, lossy, wrap,
 }
-import ./helpers { Broken, broken_step, ignorable, mark_step, middle, oldest, reading, rewriting }
+import ./helpers {
+  Broken, broken_step, editor, ignorable, mark_step, middle, oldest, reading, rewriting,
+}
 
 const saver = Reader {
   kind: "list",
@@ -88,6 +90,29 @@ test "an unknown or read-only section is never left out, and keeps its place" {
     == Fitted { bytes: tea([other, undo, tags]), left_out: ["thumb"] }
   expect draft.wrap_within(448) fails TooLarge { needed, limit: 448 }
     and needed == tea([other, tags]).size
+}
+
+test "a limit moves no section, but removing one from the draft moves the later ones up" {
+  (unknown, own) = (ignorable("color"), ignorable("undo"))
+  saved = wrap("note", 2, "tea", [sized("thumb", 10), unknown, own])
+  expect saved.size == 119
+
+  var draft = editor.draft(saved)
+  fitted = draft.wrap_within(118)
+  expect fitted.bytes == wrap("note", 2, "tea", [unknown, own]) and fitted.bytes.size == 87
+
+  _ = draft.content.sections.remove(0)
+  expect draft.wrap() == wrap("note", 2, "tea", [own, unknown]) and draft.wrap().size == 87
+}
+
+test "once the first section of a name is left out, a lookup finds the second" {
+  (first, second) = (sized("undo", 50), sized("undo", 2))
+  saved = wrap("note", 2, "tea", [first, second])
+  expect saved.size == 138 and editor.read(saved).content.section("undo") == first.bytes
+
+  fitted = editor.draft(saved).wrap_within(100)
+  expect fitted.bytes.size == 67 and fitted.left_out == ["undo"]
+  expect editor.read(fitted.bytes).content.section("undo") == second.bytes
 }
 
 test "an undeclared section comes before the limit, and isn't left out" {

@@ -1,7 +1,7 @@
 import envelope {
   Content, Conversion, Need, Reader, Refusal, Section, UndeclaredSection, lossless, wrap,
 }
-import ./helpers { broken_step, ignorable }
+import ./helpers { broken_step, editor, ignorable }
 
 const weigher = Reader {
   kind: "note",
@@ -127,4 +127,32 @@ test "no step of a rewrite follows one that made a read-only section necessary" 
     if step.to == 2 { broken_step(step, edit content) }
     content.sections[0].need = need
   }) fails UndeclaredSection { name: "unit" }
+}
+
+test "a necessary undeclared section is named first, then a read-only one, and then any other" {
+  (unit, log) = (ignorable("unit"), ignorable("log"))
+  (left, name) = each<(List<Section>, Str)>(
+    ([log, Section { name: "lock", need: :for_writing }], "lock"),
+    ([log], "unit"),
+    ([log, unit], "log"),
+  )
+
+  expect editor.upgrade(wrap("note", 1, "tea", [unit]), (_, edit content) => {
+    content.sections = left
+  }) fails UndeclaredSection(why) and "{why}" == "the reader doesn't declare the section {name}"
+
+  expect editor.draft(wrap("note", 2, "tea", [unit])).wrap_for(:version(1), (_, edit content) => {
+    content.sections = left
+  }) fails UndeclaredSection(why) and why.name == name
+}
+
+test "a draft opens with a step's undeclared section, and is saved once that's removed" {
+  (unit, log) = (ignorable("unit"), ignorable("log"))
+  saved = wrap("note", 1, "tea", [unit])
+  var draft = editor.draft(saved, (_, edit content) => content.sections.insert(0, log))
+  expect draft.content.sections == [log]
+  expect draft.wrap() fails why and "{why}" == "the reader doesn't declare the section log"
+
+  draft.content.sections.clear()
+  expect draft.wrap() == wrap("note", 2, "tea", [unit]) and draft.wrap().size == 65
 }

@@ -1,5 +1,5 @@
 import envelope { Need, Refusal, Section, UndeclaredSection, inspect, lossless, lossy, wrap }
-import ./helpers { Broken, ignorable, mark_step, note_reader, zip_step }
+import ./helpers { Broken, editor, ignorable, mark_step, note_reader, zip_step }
 
 test "an upgrade runs the route, and carries unknown sections along" {
   sections = [ignorable("new", [0, 0xff]), ignorable("title", "T"), ignorable("new", "2")]
@@ -109,6 +109,12 @@ test "a conversion that fails halfway leaves the original, which can be tried ag
   expect failed_at == [bad] and saved == wrap("note", 0, "hi", [ignorable("title", "T")])
   expect note_reader().upgrade(saved, mark_step)
     == wrap("note", 3, "hi 0>1 1>2 2>3", [ignorable("title", "T")])
+}
+
+test "a step's failure is passed on as it is, even if it's one of the package's" {
+  expect editor.upgrade(wrap("note", 1, "tea"), (_, edit content) => {
+    _ = inspect(content.payload)
+  }) fails envelope.Invalid(why) and "{why}" == "the bytes aren't an envelope"
 }
 
 // With so few names, generated sections often share one.
