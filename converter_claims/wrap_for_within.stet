@@ -1,16 +1,9 @@
-// This file is only here to prove that `wrap_for_within` fits what `wrap_for` saves, whatever the
-// converter does. It's apart from proved.stet, since claims that name the calls of `wrap_for` stop
-// the prover from finding the proofs about `wrap_for` there.
+// Proves that `wrap_for_within` fits what `wrap_for` saves, whatever the converter does. It isn't a
+// part of proved.stet, since claims that name the calls of `wrap_for` stop the prover from finding
+// the proofs about `wrap_for` there.
 
-import ./readers { Content, Draft, Fitted, Reader, Target, TooLarge }
-import ./routes { Conversion }
-
-pub data StepFailed { code: Int }
-
-// Nothing is assumed about what a provider does.
-pub port Converter {
-  convert(step: Conversion, edit content: Content) fails StepFailed
-}
+import ./converter { Converter }
+import ../readers { Draft, Fitted, Reader, Target, TooLarge }
 
 // The draft is any that the reader has opened, with any content.
 pub fn wrap_for_within(

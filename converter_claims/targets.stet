@@ -238,51 +238,3 @@ pub fn wrap_for(reader: Reader, opened: Draft, target: Target, allow_loss: Bool)
 
   wrapped
 }
-
-// No target, edit or step gets at the sections that the reader can't write.
-pub fn save_edited_for(
-  reader: Reader,
-  saved: [u8],
-  edited: Content,
-  target: Target,
-  allow_loss: Bool,
-) -> List<u8> {
-  claim if succeeds {
-    format.decode(saved) returns before
-      and format.decode(result) returns after
-      and spares_read_only(before.header.sections, after.header.sections, reader)
-  }
-
-  var opened =
-    reader.draft(saved, (step, edit content) => Converter.convert(step, edit content), true)
-  opened.content = edited
-  written = opened.wrap_for(
-    target,
-    (step, edit content) => Converter.convert(step, edit content),
-    allow_loss,
-  )
-  proof readers.read_only_sections_are_unknown(format.decode(saved).header.sections, reader)
-  written
-}
-
-pub fn save_upgraded_for(
-  reader: Reader,
-  saved: [u8],
-  target: Target,
-  allow_loss: Bool,
-) -> List<u8> {
-  claim if succeeds {
-    format.decode(saved) returns before
-      and format.decode(result) returns after
-      and spares_read_only(before.header.sections, after.header.sections, reader)
-  }
-
-  written = reader.upgrade_for(
-    saved,
-    target,
-    (step, edit content) => Converter.convert(step, edit content),
-    allow_loss,
-  )
-  proof readers.read_only_sections_are_unknown(format.decode(saved).header.sections, reader)
-  written
-}
