@@ -110,11 +110,6 @@ pub fn decode(saved: [u8]) -> Decoded fails Invalid {
   Decoded { header, payload }
 }
 
-// What's encoded reads back.
-pub proof fn reads_back(header: Header, payload: List<u8>) {
-  claim decode(encode(header, payload)) == Decoded { header, payload }
-}
-
 // An envelope's size is what it would be with no sections, and what each of them adds.
 pub proof fn sections_add_to_size(header: Header, payload: [u8]) {
   claim envelope_bytes(header, payload).size

@@ -46,23 +46,25 @@ spec fn is_rewritten(
   }
 }
 
+// Whether these bytes are an envelope that holds what a rewrite ends with.
+spec fn is_written(bytes: [u8], reader: Reader, found: format.Decoded) -> Bool {
+  format.decode(bytes) returns written
+    and is_rewritten(
+      written.payload,
+      known_of(written.header.sections, reader.sections),
+      reader,
+      found,
+    )
+}
+
 // Whether the last step left the read-only sections other than they were, and this is one of them.
 spec fn was_disturbed(name: Str, reader: Reader, original: [Section]) -> Bool {
   last Converter.convert(_, left) returned _ and reader.is_disturbed(name, original, left.sections)
 }
 
-// Whether the verdict's route goes on with this step, after as many as have been run.
-spec fn is_next(step: Conversion, verdict: Verdict) -> Bool {
-  verdict is :upgrade_first(route) and route.steps.get(Converter.convert.calls.size) == step
-}
-
-// Whether as many steps have been run as the verdict asks for.
-spec fn is_carried_out(verdict: Verdict) -> Bool {
-  match verdict {
-    :allowed => Converter.convert.calls.size == 0
-    :upgrade_first(route) => Converter.convert.calls.size == route.steps.size
-    :refused(_) => false
-  }
+// Whether the route goes on with this step, after as many as have been run.
+spec fn is_next(step: Conversion, route: Route) -> Bool {
+  route.steps.get(Converter.convert.calls.size) == step
 }
 
 // Whether the last step left a section of this name, which is unknown and guards this purpose.
@@ -80,14 +82,14 @@ spec fn was_left_unlisted(name: Str, reader: Reader) -> Bool {
     and any section in left.sections { section.name == name }
 }
 
-// Whether the verdict's route has a lossy step, and the call doesn't allow one.
-spec fn lacks_consent(verdict: Verdict, allow_loss: Bool) -> Bool {
-  not allow_loss and verdict is :upgrade_first(route) and routes.loss_count(route.steps) > 0
+// Whether the last step left a necessary section of this name that the reader can't write, or else
+// ended the route, and left an unlisted one or disturbed a read-only one.
+spec fn was_left_undeclared(name: Str, reader: Reader, route: Route, original: [Section]) -> Bool {
+  was_barred_by(name, reader, :rewriting)
+    or (Converter.convert.calls.size == route.steps.size
+      and (was_left_unlisted(name, reader) or was_disturbed(name, reader, original)))
 }
 
-// Whether this is the first lossy step of the verdict's route.
-spec fn is_first_loss(step: Conversion, verdict: Verdict) -> Bool {
-  verdict is :upgrade_first(route)
-    and route.steps.find_where(each => each.is_lossy) is some(at)
-    and route.steps[at] == step
+spec fn is_first_loss(step: Conversion, route: Route) -> Bool {
+  route.steps.find_where(each => each.is_lossy) is some(at) and route.steps[at] == step
 }

@@ -2,6 +2,20 @@
 
 part of proved
 
+// Whether as many steps have been run as the verdict asks for.
+spec fn is_carried_out(verdict: Verdict) -> Bool {
+  match verdict {
+    :allowed => Converter.convert.calls.size == 0
+    :upgrade_first(route) => Converter.convert.calls.size == route.steps.size
+    :refused(_) => false
+  }
+}
+
+// Whether the verdict's route has a lossy step, and the call doesn't allow one.
+spec fn lacks_consent(verdict: Verdict, allow_loss: Bool) -> Bool {
+  not allow_loss and verdict is :upgrade_first(route) and routes.loss_count(route.steps) > 0
+}
+
 pub fn read(reader: Reader, saved: [u8]) -> Opened
     fails Invalid | Refusal | StepFailed | UndeclaredSection {
   // No bytes can crash it or hang it, which would leave the other claims true.
@@ -44,7 +58,9 @@ pub fn read(reader: Reader, saved: [u8]) -> Opened
 
   // The steps are the verdict's, even in a call that goes on to fail, and none is left out.
   claim before Converter.convert(step, _) {
-    format.decode(saved) returns found and is_next(step, reader.verdict(found.header, :reading))
+    format.decode(saved) returns found
+      and reader.verdict(found.header, :reading) is :upgrade_first(route)
+      and is_next(step, route)
   }
 
   claim if succeeds {
@@ -98,7 +114,9 @@ pub fn draft(reader: Reader, saved: [u8], allow_loss: Bool) -> Draft
   }
 
   claim before Converter.convert(step, _) {
-    format.decode(saved) returns found and is_next(step, reader.verdict(found.header, :rewriting))
+    format.decode(saved) returns found
+      and reader.verdict(found.header, :rewriting) is :upgrade_first(route)
+      and is_next(step, route)
   }
 
   claim if succeeds {
@@ -130,7 +148,8 @@ pub fn draft(reader: Reader, saved: [u8], allow_loss: Bool) -> Draft
   claim if fails LossNotAllowed(loss) {
     not allow_loss
       and format.decode(saved) returns found
-      and is_first_loss(loss.step, reader.verdict(found.header, :rewriting))
+      and reader.verdict(found.header, :rewriting) is :upgrade_first(route)
+      and is_first_loss(loss.step, route)
   }
 
   opened =
@@ -158,18 +177,13 @@ pub fn upgrade(reader: Reader, saved: [u8], allow_loss: Bool) -> List<u8>
 
   // What's written is what the last step left.
   claim if succeeds {
-    format.decode(saved) returns found
-      and format.decode(result) returns written
-      and is_rewritten(
-        written.payload,
-        known_of(written.header.sections, reader.sections),
-        reader,
-        found,
-      )
+    format.decode(saved) returns found and is_written(result, reader, found)
   }
 
   claim before Converter.convert(step, _) {
-    format.decode(saved) returns found and is_next(step, reader.verdict(found.header, :rewriting))
+    format.decode(saved) returns found
+      and reader.verdict(found.header, :rewriting) is :upgrade_first(route)
+      and is_next(step, route)
   }
 
   claim if succeeds {
@@ -182,20 +196,10 @@ pub fn upgrade(reader: Reader, saved: [u8], allow_loss: Bool) -> List<u8>
   }
 
   claim if fails StepFailed(why) { Converter.convert failed why }
-
-  // Or else a step added a section that the reader would have to know, or the route's last step
-  // left any that it doesn't declare, or disturbed a read-only one.
   claim if fails UndeclaredSection(stray) {
-    was_barred_by(stray.name, reader, :rewriting)
-      or was_left_unlisted(stray.name, reader)
-      or (format.decode(saved) returns found
-        and was_disturbed(stray.name, reader, found.header.sections))
-  }
-
-  claim if fails UndeclaredSection(stray) {
-    was_barred_by(stray.name, reader, :rewriting)
-      or (format.decode(saved) returns found
-        and is_carried_out(reader.verdict(found.header, :rewriting)))
+    format.decode(saved) returns found
+      and reader.verdict(found.header, :rewriting) is :upgrade_first(route)
+      and was_left_undeclared(stray.name, reader, route, found.header.sections)
   }
 
   claim before Converter.convert(step, _) { allow_loss or not step.is_lossy }
@@ -207,30 +211,11 @@ pub fn upgrade(reader: Reader, saved: [u8], allow_loss: Bool) -> List<u8>
   claim if fails LossNotAllowed(loss) {
     not allow_loss
       and format.decode(saved) returns found
-      and is_first_loss(loss.step, reader.verdict(found.header, :rewriting))
+      and reader.verdict(found.header, :rewriting) is :upgrade_first(route)
+      and is_first_loss(loss.step, route)
   }
 
-  upgraded =
-    reader.upgrade(saved, (step, edit content) => Converter.convert(step, edit content), allow_loss)
-  prove format.decode(saved) succeeds
-  prove format.decode(upgraded) succeeds
-  spec found = format.decode(saved)
-  spec written = format.decode(upgraded)
-  spec own = known_of(written.header.sections, reader.sections)
-  prove if Converter.convert never called { written.payload == found.payload }
-  prove if Converter.convert never called {
-    own == known_of(found.header.sections, reader.sections)
-  }
-
-  prove if Converter.convert called {
-    last Converter.convert(_, left) returned _ and left.payload == written.payload
-  }
-
-  prove if Converter.convert called {
-    last Converter.convert(_, left) returned _ and reader.without_read_only(left.sections) == own
-  }
-
-  upgraded
+  reader.upgrade(saved, (step, edit content) => Converter.convert(step, edit content), allow_loss)
 }
 
 // With no converter, a payload that needs a step is never passed off as converted.

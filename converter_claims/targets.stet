@@ -2,23 +2,6 @@
 
 part of proved
 
-// Whether the route goes on with this step, after as many as have been run.
-spec fn is_next_on(step: Conversion, route: Route) -> Bool {
-  route.steps.get(Converter.convert.calls.size) == step
-}
-
-spec fn is_first_loss_on(step: Conversion, route: Route) -> Bool {
-  route.steps.find_where(each => each.is_lossy) is some(at) and route.steps[at] == step
-}
-
-// Whether the last step left a necessary section of this name that the reader can't write, or else
-// ended the route, and left an unlisted one or disturbed a read-only one.
-spec fn was_left_undeclared(name: Str, reader: Reader, route: Route, original: [Section]) -> Bool {
-  was_barred_by(name, reader, :rewriting)
-    or (Converter.convert.calls.size == route.steps.size
-      and (was_left_unlisted(name, reader) or was_disturbed(name, reader, original)))
-}
-
 pub fn upgrade_for(reader: Reader, saved: [u8], target: Target, allow_loss: Bool) -> List<u8> {
   claim never panics
   claim terminates
@@ -38,21 +21,14 @@ pub fn upgrade_for(reader: Reader, saved: [u8], target: Target, allow_loss: Bool
   }
 
   claim if succeeds {
-    format.decode(saved) returns found
-      and format.decode(result) returns written
-      and is_rewritten(
-        written.payload,
-        known_of(written.header.sections, reader.sections),
-        reader,
-        found,
-      )
+    format.decode(saved) returns found and is_written(result, reader, found)
   }
 
   // The steps are those that asking gives, and all are run before the members judge the result.
   claim before Converter.convert(step, _) {
     format.decode(saved) returns found
       and reader.route_for(found.header, target) returns route
-      and is_next_on(step, route)
+      and is_next(step, route)
   }
 
   claim if succeeds or fails MemberWouldRefuse(_) {
@@ -88,7 +64,7 @@ pub fn upgrade_for(reader: Reader, saved: [u8], target: Target, allow_loss: Bool
     not allow_loss
       and format.decode(saved) returns found
       and reader.route_for(found.header, target) returns route
-      and is_first_loss_on(loss.step, route)
+      and is_first_loss(loss.step, route)
   }
 
   claim if fails StepFailed(why) { Converter.convert failed why }
@@ -114,24 +90,6 @@ pub fn upgrade_for(reader: Reader, saved: [u8], target: Target, allow_loss: Bool
     (step, edit content) => Converter.convert(step, edit content),
     allow_loss,
   )
-}
-
-// Whether this is what the last conversion left, without the read-only sections, which it left as
-// they were. If none has run, it's the draft's content.
-spec fn is_rewritten_from(
-  payload: [u8],
-  sections: [Section],
-  reader: Reader,
-  draft: Draft,
-) -> Bool {
-  if Converter.convert called {
-    last Converter.convert(_, left) returned _
-      and left.payload == payload
-      and reader.without_read_only(left.sections) == sections
-      and reader.read_only_of(left.sections) == reader.read_only_of(draft.original_sections())
-  } else {
-    payload == draft.content.payload and sections == draft.content.sections
-  }
 }
 
 spec fn is_all_declared(opened: Draft, reader: Reader) -> Bool {
@@ -161,17 +119,13 @@ pub fn wrap_for(reader: Reader, opened: Draft, target: Target, allow_loss: Bool)
   }
 
   claim if succeeds {
-    format.decode(result) returns written
-      and is_rewritten_from(
-        written.payload,
-        known_of(written.header.sections, reader.sections),
-        reader,
-        opened,
-      )
+    opened.wrap() returns saved
+      and format.decode(saved) returns found
+      and is_written(result, reader, found)
   }
 
   claim before Converter.convert(step, _) {
-    opened.route_for(target) returns route and is_next_on(step, route)
+    opened.route_for(target) returns route and is_next(step, route)
   }
 
   claim if succeeds or fails MemberWouldRefuse(_) {
@@ -195,7 +149,7 @@ pub fn wrap_for(reader: Reader, opened: Draft, target: Target, allow_loss: Bool)
   }
 
   claim if fails LossNotAllowed(loss) {
-    not allow_loss and opened.route_for(target) returns route and is_first_loss_on(loss.step, route)
+    not allow_loss and opened.route_for(target) returns route and is_first_loss(loss.step, route)
   }
 
   claim if fails StepFailed(why) { Converter.convert failed why }
@@ -218,23 +172,5 @@ pub fn wrap_for(reader: Reader, opened: Draft, target: Target, allow_loss: Bool)
     }
   }
 
-  wrapped = opened.wrap_for(
-    target,
-    (step, edit content) => Converter.convert(step, edit content),
-    allow_loss,
-  )
-  prove format.decode(wrapped) succeeds
-  spec written = format.decode(wrapped)
-  spec own = known_of(written.header.sections, reader.sections)
-  prove if Converter.convert never called { written.payload == opened.content.payload }
-  prove if Converter.convert never called { own == opened.content.sections }
-  prove if Converter.convert called {
-    last Converter.convert(_, left) returned _ and left.payload == written.payload
-  }
-
-  prove if Converter.convert called {
-    last Converter.convert(_, left) returned _ and reader.without_read_only(left.sections) == own
-  }
-
-  wrapped
+  opened.wrap_for(target, (step, edit content) => Converter.convert(step, edit content), allow_loss)
 }
