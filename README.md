@@ -195,7 +195,7 @@ is whole. An empty file is `:not_an_envelope` too. Allow for that before you imp
 An envelope is handled whole, in memory, and an upgrade holds the payload three times: the original,
 the converted copy and the result. It holds a section's bytes up to five times, so put bulk in the
 payload. The sections are checked again after each step of a route, which also takes a pass over the
-names that the reader lists. A draft keeps a copy of its reader's conversions, and `wrap_for`
+names that the reader lists. A draft keeps a copy of its reader, and `wrap_for`
 converts a copy of its content. Each member of an audience takes a pass over the finished envelope's
 sections. A save with a limit first makes the whole envelope, and if that's too large, reads it back
 and writes the smaller one.

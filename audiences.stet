@@ -38,7 +38,11 @@ spec fn suits_all(members: [Member], kind: Str, version: Version) -> Bool {
 spec fn suits(member: Member, kind: Str, version: Version) -> Bool {
   reader = member.reader
   reader.kind == kind
-    and routes.leads_without_loss(reader.conversions, version, reader.declared(member.purpose))
+    and routes.leads_without_loss(
+      reader.conversions,
+      version,
+      reader.declared_versions(member.purpose),
+    )
 }
 
 // Whether the conversions lead to any version that suits these members.

@@ -1,4 +1,5 @@
-// Makes a saved draft fit a size limit, by leaving out ignorable sections that its reader knows.
+// Makes a saved draft fit a size limit, by leaving out ignorable sections that its reader can
+// write.
 
 part of readers
 
@@ -14,13 +15,13 @@ TooLarge is Shown {
   }
 }
 
-// The sections that no limit may leave out: the necessary ones, and those that aren't `known`.
-pub spec fn fixed_of(sections: [Section], known: [Text]) -> [Section] {
-  sections.filter(section => is_fixed(section, known))
+// The sections that no limit may leave out: the necessary ones, and those that aren't `writable`.
+pub spec fn fixed_of(sections: [Section], writable: [Text]) -> [Section] {
+  sections.filter(section => is_fixed(section, writable))
 }
 
-spec fn is_fixed(section: Section, known: [Text]) -> Bool {
-  section.need != :ignorable or not known.has(section.name)
+spec fn is_fixed(section: Section, writable: [Text]) -> Bool {
+  section.need != :ignorable or not writable.has(section.name)
 }
 
 // The sections that are marked as staying, in their order.
@@ -31,36 +32,36 @@ spec fn staying(sections: [Section], stays: [Bool]) -> [Section] {
 }
 
 // Whether the envelopes are the same, except that `after` may lack sections which aren't fixed.
-pub spec fn is_trimmed(after: format.Decoded, before: format.Decoded, known: [Text]) -> Bool {
+pub spec fn is_trimmed(after: format.Decoded, before: format.Decoded, writable: [Text]) -> Bool {
   after.payload == before.payload
     and after.header.kind == before.header.kind
     and after.header.version == before.header.version
-    and fixed_of(after.header.sections, known) == fixed_of(before.header.sections, known)
+    and fixed_of(after.header.sections, writable) == fixed_of(before.header.sections, writable)
     and any stays: List<Bool> {
       after.header.sections == staying(before.header.sections, stays)
     }
 }
 
 // The size that the envelope would have with just its fixed sections.
-pub spec fn least_size(found: format.Decoded, known: [Text]) -> Int {
+pub spec fn least_size(found: format.Decoded, writable: [Text]) -> Int {
   format.envelope_bytes(Header { ..found.header, sections: [] }, found.payload).size
-    + format.total_size(fixed_of(found.header.sections, known))
+    + format.total_size(fixed_of(found.header.sections, writable))
 }
 
 // Whether this is within the limit, and is the `whole` save, trimmed only if that's over it.
-pub spec fn is_fitted(fitted: Fitted, whole: [u8], known: [Text], limit: Int) -> Bool {
+pub spec fn is_fitted(fitted: Fitted, whole: [u8], writable: [Text], limit: Int) -> Bool {
   fitted.bytes.size <= limit
     and (whole.size > limit or (fitted.bytes == whole and fitted.left_out.is_empty()))
     and format.decode(whole) returns before
     and format.decode(fitted.bytes) returns after
-    and is_trimmed(after, before, known)
+    and is_trimmed(after, before, writable)
 }
 
 // Whether the `whole` save is over the limit, and would be with just its fixed sections too.
-pub spec fn is_too_large(why: TooLarge, whole: [u8], known: [Text], limit: Int) -> Bool {
+pub spec fn is_too_large(why: TooLarge, whole: [u8], writable: [Text], limit: Int) -> Bool {
   format.decode(whole) returns found
     and why.limit == limit
-    and why.needed == least_size(found, known)
+    and why.needed == least_size(found, writable)
     and limit < why.needed <= whole.size
 }
 
@@ -70,11 +71,11 @@ pub fn Draft.wrap_within(self, limit: Int) -> Fitted fails UndeclaredSection | T
   claim never panics
   claim terminates
   claim if succeeds {
-    @wrap() returns whole and is_fitted(result, whole, @known, limit)
+    @wrap() returns whole and is_fitted(result, whole, @reader.sections, limit)
   }
 
   claim if fails TooLarge(why) {
-    @wrap() returns whole and is_too_large(why, whole, @known, limit)
+    @wrap() returns whole and is_too_large(why, whole, @reader.sections, limit)
   }
 
   claim if fails UndeclaredSection(stray) { @wrap() fails problem and problem == stray }
@@ -88,7 +89,9 @@ fn wrap_and_fit(draft: Draft, limit: Int) -> Fitted fails UndeclaredSection | To
   claim never panics
   claim terminates
 
-  fit(draft.wrap(), draft.known, limit) catch Invalid(_) { panic("what was just wrapped is sound") }
+  fit(draft.wrap(), draft.reader.sections, limit) catch Invalid(_) {
+    panic("what was just wrapped is sound")
+  }
 }
 
 // Saves as `wrap_for` does, and then makes what the steps left fit as `wrap_within` does.
@@ -114,8 +117,11 @@ pub fn Draft.wrap_for_within<E>(
 
   whole = @wrap_for(target, convert, allow_loss)
   spec before = format.decode(whole)
-  fitted = fit(whole, @known, limit) catch Invalid(_) { panic("what was just wrapped is sound") }
-  proof trimming_serves_target(target, format.decode(fitted.bytes), before, @known)
+  fitted = fit(whole, @reader.sections, limit) catch Invalid(_) {
+    panic("what was just wrapped is sound")
+  }
+
+  proof trimming_serves_target(target, format.decode(fitted.bytes), before, @reader.sections)
   fitted
 }
 
@@ -124,17 +130,17 @@ pub fn Draft.wrap_for_within<E>(
 //
 // It takes any bytes, because under a `proved require`, its `never panics` would be of no use in
 // the release of a program that says `must not panic`.
-fn fit(take whole: List<u8>, known: [Text], limit: Int) -> Fitted fails Invalid | TooLarge {
+fn fit(take whole: List<u8>, writable: [Text], limit: Int) -> Fitted fails Invalid | TooLarge {
   claim never panics
   claim terminates
   claim if fails Invalid(_) { format.decode(old whole) fails }
   claim if succeeds and format.decode(old whole) succeeds {
-    is_fitted(result, old whole, known, limit)
+    is_fitted(result, old whole, writable, limit)
   }
 
-  claim if fails TooLarge(why) { is_too_large(why, old whole, known, limit) }
+  claim if fails TooLarge(why) { is_too_large(why, old whole, writable, limit) }
 
-  proof untrimmed_is_trimmed(whole, known)
+  proof untrimmed_is_trimmed(whole, writable)
   if whole.size <= limit { return Fitted { bytes: whole, left_out: [] } }
 
   found = format.decode(whole)
@@ -142,11 +148,11 @@ fn fit(take whole: List<u8>, known: [Text], limit: Int) -> Fitted fails Invalid 
   proof format.sections_add_to_size(found.header, found.payload)
   spec all = List.filled(found.header.sections.size, true)
   proof all_stay(found.header.sections, all)
-  proof fixed_sections_stay(found.header.sections, all, known)
+  proof fixed_sections_stay(found.header.sections, all, writable)
   sections = found.header.sections
   var size: Int = whole.size, stays = List.filled(sections.size, true), left_out = List<Text>()
   spec bare = whole.size - format.total_size(sections)
-  order = leaving_order(sections, known)
+  order = leaving_order(sections, writable)
   for turn, at in order {
     invariant stays.size == sections.size
     invariant every i in 0..stays.size { stays[i] == not order[..turn].has(i) }
@@ -159,7 +165,7 @@ fn fit(take whole: List<u8>, known: [Text], limit: Int) -> Fitted fails Invalid 
     left_out.push(sections[at].name)
   }
 
-  proof fixed_sections_stay(sections, stays, known)
+  proof fixed_sections_stay(sections, stays, writable)
   if size > limit { fail TooLarge { needed: size, limit } }
   header = Header { ..found.header, sections: selected(sections, stays) }
   proof format.sections_add_to_size(header, before.payload)
@@ -167,12 +173,12 @@ fn fit(take whole: List<u8>, known: [Text], limit: Int) -> Fitted fails Invalid 
 }
 
 // Returns the positions of the sections that may be left out, starting with the first to go.
-fn leaving_order(sections: [Section], known: [Text]) -> List<Size> {
+fn leaving_order(sections: [Section], writable: [Text]) -> List<Size> {
   claim every at in result { at < sections.size }
-  claim every at, section in sections { result.has(at) == not is_fixed(section, known) }
+  claim every at, section in sections { result.has(at) == not is_fixed(section, writable) }
   claim result.all_distinct(at => at)
 
-  names = Set.of(known)
+  names = Set.of(writable)
   var order = List<Size>()
   for at, section in reverse sections {
     invariant order.all_distinct(each => each)

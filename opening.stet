@@ -64,14 +64,14 @@ pub fn Reader.read<E>(
     format.decode(saved) returns found
       and @can_open_by(result.route.steps, found.header, :reading)
       and result.route == @route(found.header, :reading)
-      and @declared(:reading).has(result.version)
+      and @declared_versions(:reading).has(result.version)
       and result.version == routes.end_of(result.route.steps, found.header.version)
   }
 
   // With nothing to convert, the caller gets the payload and every section that it knows.
   claim if format.decode(saved) returns found
       and @understands(found.header, :reading)
-      and @declared(:reading).has(found.header.version) {
+      and @declared_versions(:reading).has(found.header.version) {
     succeeds
       and result.version == found.header.version
       and result.content.payload == found.payload

@@ -1,4 +1,7 @@
 // Decides what a reader may do with an envelope, from its header alone.
+//
+// In this module and its parts, a section is "known" for a purpose if the reader declared it for
+// that one. The "writable" names are those in the reader's `sections`, so never a read-only one.
 
 part opening, rewriting, read_only, targets, audiences, limits, proofs/limits
 
@@ -63,13 +66,22 @@ pub spec fn Reader.may_pass(self, section: Section, purpose: Purpose) -> Bool {
 }
 
 // The versions that the reader declared for this purpose.
-pub spec fn Reader.declared(self, purpose: Purpose) -> [Version] {
+pub spec fn Reader.declared_versions(self, purpose: Purpose) -> [Version] {
   if purpose == :reading { @versions + @read_only_versions } else { @versions }
 }
 
 // The names of the sections that the reader declared for this purpose.
 pub spec fn Reader.declared_sections(self, purpose: Purpose) -> [Text] {
   if purpose == :reading { @sections + @read_only_sections } else { @sections }
+}
+
+// The sections that are known for some purpose, given the `names` that were declared for it.
+pub spec fn known_of(sections: [Section], names: [Text]) -> [Section] {
+  sections.filter(section => names.has(section.name))
+}
+
+pub spec fn unknown_of(sections: [Section], names: [Text]) -> [Section] {
+  sections.filter(section => not names.has(section.name))
 }
 
 // Whether the reader could use the payload after taking these steps.
@@ -80,7 +92,7 @@ pub spec fn Reader.can_open_by(
   purpose: Purpose,
 ) -> Bool {
   @understands(header, purpose)
-    and routes.is_route(steps, @conversions, header.version, @declared(purpose))
+    and routes.is_route(steps, @conversions, header.version, @declared_versions(purpose))
 }
 
 // Whether this is the first reason that applies: the kind, then each section, then the version.
@@ -99,7 +111,7 @@ pub fn Reader.verdict(self, header: Header, purpose: Purpose) -> Verdict {
   claim never panics
   claim terminates
   claim (result is :allowed)
-    == (@understands(header, purpose) and @declared(purpose).has(header.version))
+    == (@understands(header, purpose) and @declared_versions(purpose).has(header.version))
   claim if result is :upgrade_first(route) { @can_open_by(route.steps, header, purpose) }
   claim if result is :refused(why) { @is_first_obstacle(why, header, purpose) }
 
@@ -135,7 +147,7 @@ pub fn Reader.verdict(self, header: Header, purpose: Purpose) -> Verdict {
 fn Reader.route(self, header: Header, purpose: Purpose) -> Route fails Refusal {
   claim if succeeds { @can_open_by(result.steps, header, purpose) }
   claim if fails Refusal(why) { @is_first_obstacle(why, header, purpose) }
-  claim if @understands(header, purpose) and @declared(purpose).has(header.version) {
+  claim if @understands(header, purpose) and @declared_versions(purpose).has(header.version) {
     succeeds and result.steps.is_empty()
   }
 
@@ -144,7 +156,13 @@ fn Reader.route(self, header: Header, purpose: Purpose) -> Route fails Refusal {
   }
 
   @check_understood(header, purpose)
-  route = routes.best_route(@conversions, header.version, @usable_versions(purpose))
+
+  // A rewrite's versions needn't be copied, as `usable_versions` would.
+  route = match purpose {
+    :reading => routes.best_route(@conversions, header.version, @usable_versions(:reading))
+    :rewriting => routes.best_route(@conversions, header.version, @versions)
+  }
+
   route else fail :no_route(header.version)
 }
 
@@ -162,6 +180,7 @@ fn Reader.first_barrier(self, sections: [Section], purpose: Purpose) -> Text? {
       and sections[at].name == name
   }
 
+  if not sections.any(section => guards(section.need, purpose)) { return none }
   known = @known_names(purpose)
   for section in sections {
     if guards(section.need, purpose) and not known.has(section.name) { return section.name }

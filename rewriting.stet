@@ -8,24 +8,19 @@ pub type Draft {
   pub content: Content,
   pub readonly version: Version,
   pub readonly route: Route,
-  original: Header,
-  known: List<Text>,
-  read_only: List<Text>,
-  conversions: List<Conversion>,
+  reader: Reader,
+  // All the sections of the envelope that was opened.
+  original: List<Section>,
 }
   // No draft exists of an envelope that has an unknown necessary section.
-  claim every section in @original.sections {
-    @known.has(section.name) or section.need == :ignorable
+  claim every section in @original {
+    @reader.sections.has(section.name) or section.need == :ignorable
   }
 
-// Whether it's saved with this reader's sections and conversions.
-pub spec fn Draft.belongs_to(self, reader: Reader) -> Bool {
-  @known == reader.sections
-    and @read_only == reader.read_only_sections
-    and @conversions == reader.conversions
-}
+// Whether this is the reader that opened it.
+pub spec fn Draft.belongs_to(self, reader: Reader) -> Bool { @reader == reader }
 
-pub spec fn Draft.original_sections(self) -> [Section] { @original.sections }
+pub spec fn Draft.original_sections(self) -> [Section] { @original }
 
 // The only routes to a version that the reader can write, or to the call's target, may lose data,
 // and the call didn't allow that. This is the first lossy step of the one that was chosen.
@@ -59,7 +54,7 @@ pub fn Reader.draft<E>(
       and result.route == @route(found.header, :rewriting)
       and @versions.has(result.version)
       and result.version == routes.end_of(result.route.steps, found.header.version)
-      and result.original == found.header
+      and result.original == found.header.sections
       and result.belongs_to(self)
   }
 
@@ -76,41 +71,38 @@ pub fn Reader.draft<E>(
   chosen = @route(found.header, :rewriting)
   check_consent(chosen, allow_loss)
   Opened { version, content, route } = take open(self, found, :rewriting, chosen, convert)
-  Draft {
-    content,
-    version,
-    route,
-    original: found.header,
-    known: @sections,
-    read_only: @read_only_sections,
-    conversions: @conversions,
-  }
+
+  // The two kinds are equal, and moving the header's saves a copy.
+  reader = Reader { ..self, kind: found.header.kind }
+  Draft { content, version, route, reader, original: found.header.sections }
 }
 
 // Returns the bytes to save in place of the original.
 pub fn Draft.wrap(self) -> List<u8> fails UndeclaredSection {
   claim never panics
   claim terminates
-  claim succeeds == @content.sections.all(section => @known.has(section.name))
+  claim succeeds == @content.sections.all(section => @reader.sections.has(section.name))
   claim if fails UndeclaredSection(stray) {
-    not @known.has(stray.name) and any section in @content.sections { section.name == stray.name }
+    not @reader.sections.has(stray.name)
+      and any section in @content.sections { section.name == stray.name }
   }
 
   claim if succeeds {
     format.decode(result) returns found
       and found.payload == @content.payload
-      and found.header.kind == @original.kind
+      and found.header.kind == @reader.kind
       and found.header.version == @version
-      and known_of(found.header.sections, @known) == @content.sections
-      and unknown_of(found.header.sections, @known) == unknown_of(@original.sections, @known)
+      and known_of(found.header.sections, @reader.sections) == @content.sections
+      and unknown_of(found.header.sections, @reader.sections)
+        == unknown_of(@original, @reader.sections)
   }
 
   // If the reader's sections are as they were, every section stays in its place.
-  claim if @content.sections == known_of(@original.sections, @known) {
-    succeeds and format.decode(result).header.sections == @original.sections
+  claim if @content.sections == known_of(@original, @reader.sections) {
+    succeeds and format.decode(result).header.sections == @original
   }
 
-  format.encode(new_header(@original, @version, @content.sections, @known), @content.payload)
+  format.encode(@reader.new_header(@version, @content.sections, @original), @content.payload)
 }
 
 // Returns the envelope in a version that the reader can write. If it's in one already, that's the
@@ -142,49 +134,48 @@ pub fn Reader.upgrade<E>(
   @draft(saved, convert, allow_loss).wrap()
 }
 
-// Returns the header to write, with the reader's `own` sections and the original's unknown ones.
-fn new_header(original: Header, version: Version, own: [Section], known: [Text]) -> Header
+// Returns the header to write, with the reader's `own` sections and the `original` unknown ones.
+fn Reader.new_header(self, version: Version, own: [Section], original: [Section]) -> Header
     fails UndeclaredSection {
-  claim succeeds == own.all(section => known.has(section.name))
+  claim succeeds == own.all(section => @sections.has(section.name))
   claim if fails UndeclaredSection(stray) {
-    not known.has(stray.name) and any section in own { section.name == stray.name }
+    not @sections.has(stray.name) and any section in own { section.name == stray.name }
   }
 
   claim if succeeds {
-    result.kind == original.kind
+    result.kind == @kind
       and result.version == version
-      and known_of(result.sections, known) == own
-      and unknown_of(result.sections, known) == unknown_of(original.sections, known)
+      and known_of(result.sections, @sections) == own
+      and unknown_of(result.sections, @sections) == unknown_of(original, @sections)
   }
 
-  claim if own == known_of(original.sections, known) {
-    succeeds and result.sections == original.sections
-  }
+  claim if own == known_of(original, @sections) { succeeds and result.sections == original }
 
-  check_declared(own, known)
-  Header { kind: original.kind, version, sections: merged(original.sections, own, known) }
+  check_declared(own, @sections)
+  Header { kind: @kind, version, sections: merged(original, own, @sections) }
 }
 
-fn check_declared(sections: [Section], known: [Text]) fails UndeclaredSection {
-  names = Set.of(known)
+fn check_declared(sections: [Section], writable: [Text]) fails UndeclaredSection {
+  names = Set.of(writable)
   for section in sections {
     if not names.has(section.name) { fail UndeclaredSection { name: section.name } }
   }
 }
 
-// Puts the reader's `own` sections in the places where its known ones were, and any more at the
+// Puts the reader's `own` sections in the places where its writable ones were, and any more at the
 // end. So an envelope whose sections weren't edited keeps them in the same order.
-fn merged(original: [Section], own: [Section], known: [Text]) -> List<Section> {
-  proved require every section in own { known.has(section.name) }
-  claim known_of(result, known) == own and unknown_of(result, known) == unknown_of(original, known)
-  claim if own == known_of(original, known) { result == original }
+fn merged(original: [Section], own: [Section], writable: [Text]) -> List<Section> {
+  proved require every section in own { writable.has(section.name) }
+  claim known_of(result, writable) == own
+    and unknown_of(result, writable) == unknown_of(original, writable)
+  claim if own == known_of(original, writable) { result == original }
 
-  names = Set.of(known)
+  names = Set.of(writable)
   var sections = List<Section>(), placed: Size = 0
   for at, section in original {
-    invariant placed <= own.size and known_of(sections, known) == own[..placed]
-    invariant unknown_of(sections, known) == unknown_of(original[..at], known)
-    invariant if own == known_of(original, known) { sections == original[..at] }
+    invariant placed <= own.size and known_of(sections, writable) == own[..placed]
+    invariant unknown_of(sections, writable) == unknown_of(original[..at], writable)
+    invariant if own == known_of(original, writable) { sections == original[..at] }
 
     if not names.has(section.name) {
       sections.push(section)
@@ -196,12 +187,4 @@ fn merged(original: [Section], own: [Section], known: [Text]) -> List<Section> {
 
   sections.extend(own[placed..])
   sections
-}
-
-pub spec fn known_of(sections: [Section], known: [Text]) -> [Section] {
-  sections.filter(section => known.has(section.name))
-}
-
-pub spec fn unknown_of(sections: [Section], known: [Text]) -> [Section] {
-  sections.filter(section => not known.has(section.name))
 }

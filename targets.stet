@@ -142,7 +142,7 @@ pub fn Reader.upgrade_for<E>(
   route = @route_for(found.header, target)
   check_consent(route, allow_loss)
   Opened { version, content, .. } = take open(self, found, :rewriting, route, convert)
-  target.wrap(found.header, version, content, @sections)
+  target.wrap(self, version, content, found.header.sections)
 }
 
 // Returns the route that `wrap_for` would take. It doesn't look at the content.
@@ -150,22 +150,22 @@ pub fn Draft.route_for(self, target: Target) -> Route fails Refusal | NoSuitable
   claim never panics
   claim terminates
   claim if succeeds {
-    target.is_reached_by(result.steps, @original.kind, @version, @conversions)
+    target.is_reached_by(result.steps, @reader.kind, @version, @reader.conversions)
   }
 
-  claim if target.is_met_by(@original.kind, @version) { succeeds and result.steps.is_empty() }
+  claim if target.is_met_by(@reader.kind, @version) { succeeds and result.steps.is_empty() }
   claim every other: List<Conversion> {
-    if target.is_reached_by(other, @original.kind, @version, @conversions) {
+    if target.is_reached_by(other, @reader.kind, @version, @reader.conversions) {
       succeeds and routes.is_as_good(result.steps, other)
     }
   }
 
   claim if fails Refusal(why) { target is :version(_) and why == :no_route(@version) }
   claim if fails NoSuitableVersion(why) {
-    target.is_ruled_out_by(why.member, @original.kind, @version, @conversions)
+    target.is_ruled_out_by(why.member, @reader.kind, @version, @reader.conversions)
   }
 
-  target.route_from(@original.kind, @version, @conversions)
+  target.route_from(@reader.kind, @version, @reader.conversions)
 }
 
 // Returns the bytes to save in place of the original, in a version that meets the target. The steps
@@ -190,35 +190,28 @@ pub fn Draft.wrap_for<E>(
   claim if succeeds {
     format.decode(result) returns after
       and target.is_served_by(after.header)
-      and after.header.kind == @original.kind
+      and after.header.kind == @reader.kind
       and after.header.version == routes.end_of(@route_for(target).steps, @version)
-      and unknown_of(after.header.sections, @known) == unknown_of(@original.sections, @known)
+      and unknown_of(after.header.sections, @reader.sections)
+        == unknown_of(@original, @reader.sections)
   }
 
-  check_declared(@content.sections, @known)
+  check_declared(@content.sections, @reader.sections)
   route = @route_for(target)
   check_consent(route, allow_loss)
-  if route.steps.is_empty() { return target.wrap(@original, @version, @content, @known) }
+  if route.steps.is_empty() { return target.wrap(@reader, @version, @content, @original) }
 
-  // Running the steps needs no more of the reader than its sections.
-  saver = Reader {
-    kind: @original.kind,
-    versions: [],
-    sections: @known,
-    read_only_sections: @read_only,
-  }
-
-  as_saved = merged(@original.sections, @content.sections, @known)
-  proof read_only_sections_are_unknown(as_saved, saver)
-  proof read_only_sections_are_unknown(@original.sections, saver)
+  as_saved = merged(@original, @content.sections, @reader.sections)
+  proof read_only_sections_are_unknown(as_saved, @reader)
+  proof read_only_sections_are_unknown(@original, @reader)
 
   // Saving keeps the read-only sections, so the steps are judged against the original's.
-  prove saver.read_only_of(as_saved) == saver.read_only_of(@original.sections)
+  prove @reader.read_only_of(as_saved) == @reader.read_only_of(@original)
 
   // A draft has no necessary section that its reader can't write.
-  prove saver.may_pass_all(as_saved, :rewriting)
-  content = run_steps(saver, route, :rewriting, @content.payload, as_saved, convert)
-  target.wrap(@original, route.end(@version), content, @known)
+  prove @reader.may_pass_all(as_saved, :rewriting)
+  content = run_steps(@reader, route, :rewriting, @content.payload, as_saved, convert)
+  target.wrap(@reader, route.end(@version), content, @original)
 }
 
 fn Target.route_from(self, kind: Str, start: Version, conversions: [Conversion]) -> Route
@@ -232,42 +225,42 @@ fn Target.route_from(self, kind: Str, start: Version, conversions: [Conversion])
 // Returns the bytes to save for the content that a route has left.
 fn Target.wrap(
   self,
-  original: Header,
+  saver: Reader,
   version: Version,
   content: Content,
-  known: [Text],
+  original: [Section],
 ) -> List<u8> fails UndeclaredSection | MemberWouldRefuse {
-  proved require @is_met_by(original.kind, version)
-  proved require every section in original.sections {
-    known.has(section.name) or section.need == :ignorable
+  proved require @is_met_by(saver.kind, version)
+  proved require every section in original {
+    saver.sections.has(section.name) or section.need == :ignorable
   }
 
   claim if succeeds {
     format.decode(result) returns found
       and @is_served_by(found.header)
       and found.payload == content.payload
-      and found.header.kind == original.kind
+      and found.header.kind == saver.kind
       and found.header.version == version
-      and known_of(found.header.sections, known) == content.sections
-      and unknown_of(found.header.sections, known) == unknown_of(original.sections, known)
+      and known_of(found.header.sections, saver.sections) == content.sections
+      and unknown_of(found.header.sections, saver.sections) == unknown_of(original, saver.sections)
   }
 
-  claim if version == original.version
-      and content.sections == known_of(original.sections, known)
-      and @is_served_by(original) {
-    succeeds and format.decode(result).header == original
+  spec unchanged = Header { kind: saver.kind, version, sections: original }
+  claim if content.sections == known_of(original, saver.sections) and @is_served_by(unchanged) {
+    succeeds and format.decode(result).header == unchanged
   }
 
   claim if fails UndeclaredSection(stray) {
-    not known.has(stray.name) and content.sections.any(section => section.name == stray.name)
+    not saver.sections.has(stray.name)
+      and content.sections.any(section => section.name == stray.name)
   }
 
   claim if fails MemberWouldRefuse(why) {
-    content.sections.all(section => known.has(section.name))
+    content.sections.all(section => saver.sections.has(section.name))
       and @is_first_barred(why, content.sections)
   }
 
-  header = new_header(original, version, content.sections, known)
+  header = saver.new_header(version, content.sections, original)
 
   // The carried sections are all ignorable, so only the content's can bar a member.
   prove every section in header.sections {

@@ -253,7 +253,7 @@ pub fn wrap_and_read(
   payload: [u8],
   sections: [Section],
 ) -> Opened {
-  proved require reader.declared(:reading).has(version)
+  proved require reader.declared_versions(:reading).has(version)
   proved require every section in sections { reader.declared_sections(:reading).has(section.name) }
   claim succeeds
     and result.version == version

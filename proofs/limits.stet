@@ -10,8 +10,8 @@ proof fn all_stay(sections: [Section], stays: [Bool]) {
   if sections.size > 0 { all_stay(sections[..sections.size - 1], stays) }
 }
 
-proof fn untrimmed_is_trimmed(whole: [u8], known: [Text]) {
-  claim if format.decode(whole) returns found { is_trimmed(found, found, known) }
+proof fn untrimmed_is_trimmed(whole: [u8], writable: [Text]) {
+  claim if format.decode(whole) returns found { is_trimmed(found, found, writable) }
 
   if format.decode(whole) returns found {
     all_stay(found.header.sections, List.filled(found.header.sections.size, true))
@@ -28,18 +28,19 @@ proof fn one_goes(sections: [Section], stays: [Bool], at: Size) {
   if sections.size > 0 { one_goes(sections[..sections.size - 1], stays, at) }
 }
 
-proof fn fixed_sections_stay(sections: [Section], stays: [Bool], known: [Text]) {
+proof fn fixed_sections_stay(sections: [Section], stays: [Bool], writable: [Text]) {
   require sections.size <= stays.size
-  require every at, section in sections { stays[at] or not is_fixed(section, known) }
+  require every at, section in sections { stays[at] or not is_fixed(section, writable) }
 
-  claim fixed_of(staying(sections, stays), known) == fixed_of(sections, known)
-  claim format.total_size(fixed_of(sections, known)) <= format.total_size(staying(sections, stays))
-  claim if every at, section in sections { stays[at] == is_fixed(section, known) } {
-    staying(sections, stays) == fixed_of(sections, known)
+  claim fixed_of(staying(sections, stays), writable) == fixed_of(sections, writable)
+  claim format.total_size(fixed_of(sections, writable))
+    <= format.total_size(staying(sections, stays))
+  claim if every at, section in sections { stays[at] == is_fixed(section, writable) } {
+    staying(sections, stays) == fixed_of(sections, writable)
   }
 
   if sections.size > 0 {
-    fixed_sections_stay(sections[..sections.size - 1], stays, known)
+    fixed_sections_stay(sections[..sections.size - 1], stays, writable)
   }
 }
 
@@ -47,9 +48,9 @@ proof fn trimming_serves_target(
   target: Target,
   after: format.Decoded,
   before: format.Decoded,
-  known: [Text],
+  writable: [Text],
 ) {
-  require target.is_served_by(before.header) and is_trimmed(after, before, known)
+  require target.is_served_by(before.header) and is_trimmed(after, before, writable)
 
   claim if target is :audience(members) {
     every member in members {
