@@ -22,9 +22,9 @@ pub fn Content.section(self, name: Str) -> [u8]? {
 // What a reader gets: content of a version that it understands, and the route that led there.
 pub data Opened { version: Version, content: Content, route: Route }
 
-// A conversion or an edit added a section that its reader doesn't declare for that purpose. If it's
-// necessary, the reader can't use the payload. Even if it isn't, writing it could shadow another
-// program's section. Or else a rewrite's steps didn't leave a read-only section as it was.
+// A step or an edit wrote a section that its reader doesn't declare for that purpose, by adding it,
+// or by changing, removing or reordering a read-only one. The payload may depend on that section,
+// and saving it could shadow or undo another program's.
 pub data UndeclaredSection { name: Text }
 
 UndeclaredSection is Shown {
@@ -79,35 +79,13 @@ pub fn Reader.read<E>(
   }
 
   found = format.decode(saved)
-  open(self, found, :reading, @route(found.header, :reading), convert)
-}
-
-// Runs the route that the reader was given for this envelope and purpose.
-fn open<E>(
-  reader: Reader,
-  found: format.Decoded,
-  purpose: Purpose,
-  take route: Route,
-  convert: fn(Conversion, edit Content) fails E,
-) -> Opened fails UndeclaredSection | E {
-  proved require reader.understands(found.header, purpose)
-  claim if succeeds {
-    result.route == route and result.version == routes.end_of(route.steps, found.header.version)
-  }
-
-  claim if succeeds { reader.may_pass_all(result.content.sections, purpose) }
-  claim if route.steps.is_empty() {
-    succeeds
-      and result.content.payload == found.payload
-      and result.content.sections
-        == known_of(found.header.sections, reader.declared_sections(purpose))
-  }
-
-  content = run_steps(reader, route, purpose, found.payload, found.header.sections, convert)
+  route = @route(found.header, :reading)
+  content = run_steps(self, route, :reading, found.payload, found.header.sections, convert)
   Opened { version: route.end(found.header.version), content, route }
 }
 
-// Returns what the steps make of an envelope's payload and sections.
+// Returns what the steps make of an envelope's payload and sections. The `purpose` only decides
+// which of the sections that they add will stop them.
 fn run_steps<E>(
   reader: Reader,
   route: Route,
@@ -121,26 +99,23 @@ fn run_steps<E>(
   claim if route.steps.is_empty() {
     succeeds
       and result.payload == payload
-      and result.sections == known_of(sections, reader.declared_sections(purpose))
+      and result.sections == known_of(sections, reader.declared_sections(:reading))
   }
 
-  last = route.steps.last()
-    else return Content { payload, sections: reader.known_among(sections, purpose) }
-
-  // They get the same for any purpose, or a rewrite could save another payload than a read shows.
+  // Steps always start from what a read shows, or a rewrite could save another payload.
   var content = Content { payload, sections: reader.known_among(sections, :reading) }
 
   // In a rewrite, the read-only ones are all ignorable, or it would have been refused.
   prove reader.may_pass_all(content.sections, purpose)
+  last = route.steps.last() else return content
 
-  // The last is run apart, which lets a proof see that what's judged below is what it left.
+  // The last is run apart, which lets a proof see that what's returned is what it left.
   prove route.steps == route.steps[..route.steps.size - 1] + [last]
   for step in route.steps[..route.steps.size - 1] {
     run_step(reader, step, purpose, edit content, convert)
   }
 
   run_step(reader, last, purpose, edit content, convert)
-  if purpose == :rewriting { reader.withdraw_read_only(edit content.sections, sections) }
   content
 }
 

@@ -62,8 +62,11 @@ fn first_disturbed(before: [Section], after: [Section]) -> Text? {
   was = before.get(at) else return after.get(at)?.name
   now = after.get(at) else return was.name
 
-  // If those of its name are as they were, the one that's here now may just have filled a gap.
-  if named(before, now.name) == named(after, now.name) { was.name } else { now.name }
+  // If the sections with this name differ, one of them was added, changed or removed.
+  if named(before, now.name) != named(after, now.name) { return now.name }
+
+  // They don't, so `now` is only here because `was` has gone, or has moved behind it.
+  was.name
 }
 
 // Returns the need and the bytes of each section that has this name, without copying the bytes.

@@ -68,13 +68,40 @@ pub fn Reader.draft<E>(
   }
 
   found = format.decode(saved)
-  chosen = @route(found.header, :rewriting)
-  check_consent(chosen, allow_loss)
-  Opened { version, content, route } = take open(self, found, :rewriting, chosen, convert)
+  route = @route(found.header, :rewriting)
+  check_consent(route, allow_loss)
+  content = writable_content(self, route, found.payload, found.header.sections, convert)
+  version = route.end(found.header.version)
 
   // The two kinds are equal, and moving the header's saves a copy.
   reader = Reader { ..self, kind: found.header.kind }
   Draft { content, version, route, reader, original: found.header.sections }
+}
+
+// Returns what the steps of a rewrite make of a payload and sections, without the read-only ones.
+fn writable_content<E>(
+  reader: Reader,
+  route: Route,
+  payload: [u8],
+  sections: [Section],
+  convert: fn(Conversion, edit Content) fails E,
+) -> Content fails UndeclaredSection | E {
+  proved require reader.may_pass_all(sections, :rewriting)
+  claim if succeeds { reader.may_pass_all(result.sections, :rewriting) }
+  claim if route.steps.is_empty() {
+    succeeds
+      and result.payload == payload
+      and result.sections == known_of(sections, reader.sections)
+  }
+
+  // With no step to show them to, the read-only sections needn't be copied and compared.
+  if route.steps.is_empty() {
+    return Content { payload, sections: reader.known_among(sections, :rewriting) }
+  }
+
+  var content = run_steps(reader, route, :rewriting, payload, sections, convert)
+  reader.withdraw_read_only(edit content.sections, sections)
+  content
 }
 
 // Returns the bytes to save in place of the original.

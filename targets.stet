@@ -141,8 +141,8 @@ pub fn Reader.upgrade_for<E>(
   found = format.decode(saved)
   route = @route_for(found.header, target)
   check_consent(route, allow_loss)
-  Opened { version, content, .. } = take open(self, found, :rewriting, route, convert)
-  target.wrap(self, version, content, found.header.sections)
+  content = writable_content(self, route, found.payload, found.header.sections, convert)
+  target.wrap(self, route.end(found.header.version), content, found.header.sections)
 }
 
 // Returns the route that `wrap_for` would take. It doesn't look at the content.
@@ -210,7 +210,7 @@ pub fn Draft.wrap_for<E>(
 
   // A draft has no necessary section that its reader can't write.
   prove @reader.may_pass_all(as_saved, :rewriting)
-  content = run_steps(@reader, route, :rewriting, @content.payload, as_saved, convert)
+  content = writable_content(@reader, route, @content.payload, as_saved, convert)
   target.wrap(@reader, route.end(@version), content, @original)
 }
 

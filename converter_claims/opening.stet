@@ -231,6 +231,14 @@ pub fn read_as_is(reader: Reader, saved: [u8]) -> Opened
 
 pub fn draft_as_is(reader: Reader, saved: [u8], allow_loss: Bool) -> Draft
     fails Invalid | Refusal | LossNotAllowed | UndeclaredSection | NoConverter {
+  // These two lead the prover to the third, by saying which step the default converter is given.
+  claim if fails NoConverter(missing) { readers.no_converter(missing.step, _) called }
+  claim before readers.no_converter(step, _) {
+    format.decode(saved) returns found
+      and reader.verdict(found.header, :rewriting) is :upgrade_first(route)
+      and route.steps.first() == step
+  }
+
   claim if format.decode(saved) returns found
       and reader.verdict(found.header, :rewriting) is :upgrade_first(route)
       and (allow_loss or not route.is_lossy()) {
