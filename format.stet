@@ -118,10 +118,12 @@ pub proof fn sections_add_to_size(header: Header, payload: [u8]) {
   sections_have_total_size(header.sections)
 }
 
+// This calls no ordinary code, such as `need_code`. If it did, a caller's release would have to
+// assume that a `proved require` which uses it returns, and then couldn't rule out a panic.
 pub spec fn total_size(sections: [Section]) -> Int {
   claim result >= 0
 
-  sections.sum(section => section_bytes(section).size)
+  sections.sum(section => 1 + text_bytes(section.name).size + sized_bytes(section.bytes).size)
 }
 
 proof fn sections_have_total_size(sections: [Section]) {

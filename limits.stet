@@ -70,28 +70,14 @@ pub spec fn is_too_large(why: TooLarge, whole: [u8], writable: [Text], limit: In
 pub fn Draft.wrap_within(self, limit: Int) -> Fitted fails UndeclaredSection | TooLarge {
   claim never panics
   claim terminates
-  claim if succeeds {
-    @wrap() returns whole and is_fitted(result, whole, @reader.sections, limit)
+  claim if @wrap() returns whole {
+    (succeeds and is_fitted(result, whole, @reader.sections, limit))
+      or (fails TooLarge(why) and is_too_large(why, whole, @reader.sections, limit))
   }
 
-  claim if fails TooLarge(why) {
-    @wrap() returns whole and is_too_large(why, whole, @reader.sections, limit)
-  }
+  claim if @wrap() fails problem { fails UndeclaredSection(stray) and stray == problem }
 
-  claim if fails UndeclaredSection(stray) { @wrap() fails problem and problem == stray }
-
-  wrap_and_fit(self, limit)
-}
-
-// This is apart from `wrap_within`, because beside that one's claims, a caller's release can't rule
-// out the panic. test/releasing.sh checks that it can here.
-fn wrap_and_fit(draft: Draft, limit: Int) -> Fitted fails UndeclaredSection | TooLarge {
-  claim never panics
-  claim terminates
-
-  fit(draft.wrap(), draft.reader.sections, limit) catch Invalid(_) {
-    panic("what was just wrapped is sound")
-  }
+  fit(@wrap(), @reader.sections, limit)
 }
 
 // Saves as `wrap_for` does, and then makes what the steps left fit as `wrap_within` does.
@@ -117,46 +103,57 @@ pub fn Draft.wrap_for_within<E>(
 
   whole = @wrap_for(target, convert, allow_loss)
   spec before = format.decode(whole)
-  fitted = fit(whole, @reader.sections, limit) catch Invalid(_) {
-    panic("what was just wrapped is sound")
-  }
-
+  fitted = fit(whole, @reader.sections, limit)
   proof trimming_serves_target(target, format.decode(fitted.bytes), before, @reader.sections)
   fitted
 }
 
-// This works on the finished envelope. Taking sections out of the content instead would move the
+// Fits an envelope that was just wrapped. Taking sections out of the content instead would move the
 // rest into their places, and so past the unknown ones.
 //
-// It takes any bytes, because under a `proved require`, its `never panics` would be of no use in
-// the release of a program that says `must not panic`.
-fn fit(take whole: List<u8>, writable: [Text], limit: Int) -> Fitted fails Invalid | TooLarge {
-  claim never panics
-  claim terminates
-  claim if fails Invalid(_) { format.decode(old whole) fails }
-  claim if succeeds and format.decode(old whole) succeeds {
-    is_fitted(result, old whole, writable, limit)
-  }
-
-  claim if fails TooLarge(why) { is_too_large(why, old whole, writable, limit) }
-
+// A caller's release under `must not panic` has to rule out the panic here, and test/releasing.sh
+// checks that it can. It does so from what `wrap` or `wrap_for` claims, as long as this is inline
+// and has no claims of its own. It also uses no proof that has to assume that a call returns, which
+// is why `wrap_within` only names `wrap` in the conditions of its claims.
+inline fn fit(take whole: List<u8>, writable: [Text], limit: Int) -> Fitted fails TooLarge {
   proof untrimmed_is_trimmed(whole, writable)
   if whole.size <= limit { return Fitted { bytes: whole, left_out: [] } }
 
-  found = format.decode(whole)
-  spec before = found
+  found = format.decode(whole) catch _ { panic("what was just wrapped is sound") }
   proof format.sections_add_to_size(found.header, found.payload)
-  spec all = List.filled(found.header.sections.size, true)
-  proof all_stay(found.header.sections, all)
-  proof fixed_sections_stay(found.header.sections, all, writable)
-  sections = found.header.sections
-  var size: Int = whole.size, stays = List.filled(sections.size, true), left_out = List<Text>()
-  spec bare = whole.size - format.total_size(sections)
+  choice = choose(found.header.sections, writable, whole.size, limit)
+  Fitted { bytes: encode_staying(found, choice.stays), left_out: choice.left_out }
+}
+
+// Whether each section stays, and the names of those that don't, in the order that they went.
+data Choice { stays: List<Bool>, left_out: List<Text> }
+
+// Leaves out sections until an envelope of `whole_size` bytes is within the limit.
+fn choose(sections: [Section], writable: [Text], whole_size: Size, limit: Int) -> Choice
+    fails TooLarge {
+  spec bare_size = whole_size - format.total_size(sections)
+  proved require bare_size >= 0
+  claim never panics
+  claim if succeeds {
+    result.stays.size == sections.size
+      and fixed_of(staying(sections, result.stays), writable) == fixed_of(sections, writable)
+      and bare_size + format.total_size(staying(sections, result.stays)) <= limit
+  }
+
+  claim if fails TooLarge(why) {
+    why.limit == limit
+      and why.needed == bare_size + format.total_size(fixed_of(sections, writable))
+      and limit < why.needed <= whole_size
+  }
+
+  var size: Int = whole_size, stays = List.filled(sections.size, true), left_out = List<Text>()
+  proof all_stay(sections, stays)
+  proof fixed_sections_stay(sections, stays, writable)
   order = leaving_order(sections, writable)
   for turn, at in order {
     invariant stays.size == sections.size
     invariant every i in 0..stays.size { stays[i] == not order[..turn].has(i) }
-    invariant size == bare + format.total_size(staying(sections, stays))
+    invariant size == bare_size + format.total_size(staying(sections, stays))
 
     if size <= limit { break }
     proof one_goes(sections, stays, at)
@@ -167,9 +164,7 @@ fn fit(take whole: List<u8>, writable: [Text], limit: Int) -> Fitted fails Inval
 
   proof fixed_sections_stay(sections, stays, writable)
   if size > limit { fail TooLarge { needed: size, limit } }
-  header = Header { ..found.header, sections: selected(sections, stays) }
-  proof format.sections_add_to_size(header, before.payload)
-  Fitted { bytes: format.encode(header, found.payload), left_out }
+  Choice { stays, left_out }
 }
 
 // Returns the positions of the sections that may be left out, starting with the first to go.
@@ -191,6 +186,16 @@ fn leaving_order(sections: [Section], writable: [Text]) -> List<Size> {
   // The sort is stable, so of two as large, the later is still first.
   order.sort_by_int(at => -format.section_size(sections[at]))
   order
+}
+
+// Returns the envelope's bytes with just the sections that stay.
+fn encode_staying(found: format.Decoded, stays: [Bool]) -> List<u8> {
+  proved require stays.size == found.header.sections.size
+  claim never panics
+
+  header = Header { ..found.header, sections: selected(found.header.sections, stays) }
+  proof format.sections_add_to_size(header, found.payload)
+  format.encode(header, found.payload)
 }
 
 fn selected(sections: [Section], stays: [Bool]) -> List<Section> {
