@@ -189,12 +189,13 @@ fn leaving_order(sections: [Section], writable: [Text]) -> List<Size> {
 }
 
 // Returns the envelope's bytes with just the sections that stay.
-fn encode_staying(found: format.Decoded, stays: [Bool]) -> List<u8> {
+fn encode_staying(take found: format.Decoded, stays: [Bool]) -> List<u8> {
   proved require stays.size == found.header.sections.size
   claim never panics
 
+  spec payload = found.payload
   header = Header { ..found.header, sections: selected(found.header.sections, stays) }
-  proof format.sections_add_to_size(header, found.payload)
+  proof format.sections_add_to_size(header, payload)
   format.encode(header, found.payload)
 }
 
