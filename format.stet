@@ -9,14 +9,16 @@
 import crc
 import cursor
 
-// The first byte isn't ASCII, so that no text file is mistaken for an envelope.
-const magic: [u8; 4] = [0x89, 'E', 'N', 'V']
+// What every envelope starts with: the magic, and then the revision of this layout, which has
+// nothing to do with a payload's version. The first byte isn't ASCII, so that no text file is
+// mistaken for an envelope.
+const preamble: [u8; 5] = [0x89, 'E', 'N', 'V', 1]
 
-// The revision of this layout, which has nothing to do with a payload's version.
-const revision: u8 = 1
+const magic_size = 4
+const checksum_size = 4
 
-// What every envelope of this revision starts with.
-const start: [u8; 5] = [magic[0], magic[1], magic[2], magic[3], revision]
+// Fewer bytes than this have no room for a checksum.
+const least_sealed_size = preamble.size + checksum_size
 
 // The version of a payload. The numbers needn't be consecutive.
 pub type Version = u32
@@ -48,11 +50,11 @@ Invalid is Shown {
 pub data Decoded { header: Header, payload: [u8] }
 
 pub spec fn envelope_bytes(header: Header, payload: [u8]) -> List<u8> {
-  with_checksum(magic + [revision] + body_bytes(header, payload))
+  with_checksum(preamble + body_bytes(header, payload))
 }
 
 spec fn with_checksum(bytes: [u8]) -> List<u8> {
-  bytes + big_endian_bytes(Int(crc.crc32_of(0, bytes)), 4)
+  bytes + big_endian_bytes(Int(crc.crc32_of(0, bytes)), checksum_size)
 }
 
 spec fn body_bytes(header: Header, payload: [u8]) -> List<u8> {
@@ -63,12 +65,11 @@ pub fn encode(header: Header, payload: [u8]) -> List<u8> {
   claim result == envelope_bytes(header, payload)
 
   var out = List<u8>()
-  out.extend(magic)
-  out.push(revision)
+  out.extend(preamble)
   put_header(edit out, header)
 
   // Without room for its size and the checksum too, a large payload would be moved again.
-  out.reserve(8 + payload.size + 4)
+  out.reserve(8 + payload.size + checksum_size)
   put_sized(edit out, payload)
   out.put_be32(crc.crc32(0, out))
   out
@@ -103,10 +104,10 @@ pub fn decode(saved: [u8]) -> Decoded fails Invalid {
   payload = read_sized(edit input)
   if not input.is_at_end() { fail :malformed }
 
-  spec end = saved.size - 4
-  prove saved[5..end] == body_bytes(header, payload)
-  prove saved[..end] == magic + [revision] + saved[5..end]
-  prove saved[end..] == big_endian_bytes(Int(crc.crc32_of(0, saved[..end])), 4)
+  spec end = saved.size - checksum_size
+  prove saved[preamble.size..end] == body_bytes(header, payload)
+  prove saved[..end] == preamble + saved[preamble.size..end]
+  prove saved[end..] == big_endian_bytes(Int(crc.crc32_of(0, saved[..end])), checksum_size)
   Decoded { header, payload }
 }
 
@@ -136,7 +137,7 @@ pub proof fn a_changed_byte_is_damage(saved: [u8], damaged: [u8], at: Size, byte
 
   claim if decode(saved) succeeds { decode(damaged) fails :damaged }
 
-  end = saved.size - 4
+  end = saved.size - checksum_size
   if at < end { crc.crc32_shows_change(0, saved[..end], at, byte) }
 }
 
@@ -154,62 +155,76 @@ pub proof fn a_changed_length_is_refused(shorter: [u8], longer: [u8]) {
 }
 
 spec fn is_sealed(saved: [u8]) -> Bool {
-  end = saved.size - 4
-  end >= 5
-    and saved[..4] == magic
-    and saved[4] == revision
+  end = saved.size - checksum_size
+  saved.size >= least_sealed_size
+    and saved[..preamble.size] == preamble
     and big_endian(saved[end..]) == crc.crc32_of(0, saved[..end])
 }
 
-// Whether the bytes end within the magic, or would be sealed but for one of their first five.
-spec fn is_damaged_at_start(saved: [u8]) -> Bool {
-  (1 <= saved.size <= 3 and magic.starts_with(saved)) or any at in 0..min(5, saved.size) {
-    saved[at] != start[at] and is_sealed(saved.with_item_at(at, start[at]))
-  }
+// Whether the bytes end within the magic, or would be sealed but for one byte of the preamble.
+spec fn is_damaged_in_preamble(saved: [u8]) -> Bool {
+  (0 < saved.size < magic_size and preamble.starts_with(saved))
+    or any at in 0..min(preamble.size, saved.size) {
+      saved[at] != preamble[at] and is_sealed(saved.with_item_at(at, preamble[at]))
+    }
 }
 
 // Whether this is the first thing that's wrong with bytes that were refused. A caller may take
 // `not_an_envelope` for data from before it used envelopes, so damage that shows is never that.
 spec fn is_first_fault(why: Invalid, saved: [u8]) -> Bool {
-  if is_damaged_at_start(saved) { return why == :damaged }
+  if is_damaged_in_preamble(saved) { return why == :damaged }
+  has_magic = saved.starts_with(preamble[..magic_size])
   match why {
-    :not_an_envelope => not saved.starts_with(magic)
+    :not_an_envelope => not has_magic
     :unknown_revision(found) =>
-      saved.starts_with(magic) and saved.get(4) == found and found != revision
-    :damaged =>
-      saved.starts_with(magic) and (saved.size < 9 or saved[4] == revision) and not is_sealed(saved)
+      has_magic and saved.get(magic_size) == found and found != preamble[magic_size]
+    :damaged => has_magic
+      and (saved.size < least_sealed_size or saved.starts_with(preamble))
+      and not is_sealed(saved)
     :malformed => is_sealed(saved)
   }
 }
 
-// Returns what's between the revision and the checksum.
+// Returns what's between the preamble and the checksum.
 fn checked_body(saved: [u8]) -> [u8] fails Invalid {
   claim succeeds == is_sealed(saved)
-  claim if succeeds { result == saved[5..saved.size - 4] }
+  claim if succeeds { result == saved[preamble.size..saved.size - checksum_size] }
   claim if fails Invalid(why) { is_first_fault(why, saved) }
 
-  if has_damaged_start(saved) { fail :damaged }
-  if not saved.starts_with(magic) { fail :not_an_envelope }
-  if saved.size < 9 { fail :damaged }
+  // With no checksum to go by, it's a cut envelope if it has the magic, or as much as fits.
+  if saved.size < least_sealed_size {
+    if not saved.is_empty() and preamble.starts_with(saved.first_items(magic_size)) {
+      fail :damaged
+    }
 
-  // This comes before the checksum, which another revision may work out differently.
-  if saved[4] != revision { fail :unknown_revision(saved[4]) }
-  end = saved.size - 4
+    fail :not_an_envelope
+  }
+
+  // A wrong preamble comes before the checksum, which another revision may work out differently.
+  if not saved.starts_with(preamble) {
+    at = saved.common_prefix(preamble).size
+    if is_only_wrong_byte(saved, at) { fail :damaged }
+    if at < magic_size { fail :not_an_envelope }
+    fail :unknown_revision(saved[at])
+  }
+
+  end = saved.size - checksum_size
   if saved.be32(end) != crc.crc32(0, saved[..end]) { fail :damaged }
-  saved[5..end]
+  saved[preamble.size..end]
 }
 
-// The checksum covers the magic and the revision, so it can tell a slip there from other data.
-fn has_damaged_start(saved: [u8]) -> Bool {
-  claim result == is_damaged_at_start(saved)
+// Whether the checksum is right once the preamble's first wrong byte, which is `at`, is put right.
+// That tells a slip there from other data.
+fn is_only_wrong_byte(saved: [u8], at: Size) -> Bool {
+  proved require saved.size >= least_sealed_size and at < preamble.size
+  proved require saved[..at] == preamble[..at] and saved[at] != preamble[at]
+  claim result == is_damaged_in_preamble(saved)
 
-  if saved.size < 9 { return 1 <= saved.size <= 3 and magic.starts_with(saved) }
-  at = saved.common_prefix(start).size
-  if at == 5 or saved[at + 1..5] != start[at + 1..] { return false }
+  if saved[at + 1..preamble.size] != preamble[at + 1..] { return false }
 
-  end = saved.size - 4
-  spec mended = saved.with_item_at(at, start[at])
-  is_right = saved.be32(end) == crc.crc32(crc.crc32(0, start), saved[5..end])
+  end = saved.size - checksum_size
+  spec mended = saved.with_item_at(at, preamble[at])
+  is_right = saved.be32(end) == crc.crc32(crc.crc32(0, preamble), saved[preamble.size..end])
   prove is_right == is_sealed(mended)
   is_right
 }

@@ -15,7 +15,7 @@ fn sample() -> List<u8> { encode(sample_header(), "hi") }
 
 // Gives any bytes the right start and checksum, so that they reach the parser.
 fn sealed(body: [u8]) -> List<u8> {
-  var out = concat([magic, [revision], body])
+  var out = concat([preamble, body])
   out.put_be32(crc.crc32(0, out))
   out
 }
