@@ -1,13 +1,14 @@
 import envelope {
-  Content, Conversion, Need, Reader, Refusal, Section, UndeclaredSection, lossless, wrap,
+  Content, Conversion, Need, Reader, Refusal, Section, UndeclaredSection, inspect, lossless, wrap,
 }
 import ./helpers { broken_step, editor, ignorable }
 
+// It can check a signature and use a unit, but can't write either.
 const weigher = Reader {
   kind: "note",
   versions: [2],
   sections: ["title"],
-  read_only_sections: ["unit"],
+  read_only_sections: ["signature", "unit"],
   conversions: [lossless(1, 2), lossless(2, 1)],
 }
 
@@ -16,6 +17,49 @@ const color = ignorable("color")
 
 fn add_unit(_step: Conversion, edit content: Content) {
   content.payload = concat([content.payload, content.section("unit") else " g"])
+}
+
+test "a necessary read-only section is read, and stops any rewriting before any step" {
+  needed = Section { ..kilograms, need: each(Need.for_writing, Need.for_reading) }
+  (version, payload) = each<(u32, Str)>((2, "tea 2"), (1, "tea 2 kg"))
+  saved = wrap("note", version, "tea 2", [needed])
+  expect (weigher.verdict(inspect(saved), :reading) == :allowed) == (version == 2)
+  expect weigher.read(saved, add_unit).content
+    == Content { payload: payload.bytes, sections: [needed] }
+  expect weigher.verdict(inspect(saved), :rewriting) == :refused(:unknown_section("unit"))
+
+  allow_loss = each(false, true)
+  expect weigher.draft(saved, broken_step, allow_loss) fails Refusal(why)
+    and "{why}" == "the envelope needs the unknown section unit"
+  expect weigher.upgrade(saved, broken_step, allow_loss) fails Refusal.unknown_section("unit")
+  expect weigher.upgrade_for(saved, :version(2), broken_step) fails Refusal.unknown_section("unit")
+}
+
+test "a section that's in both lists is fully known" {
+  signer = Reader { ..weigher, sections: ["title", "signature"] }
+  signature = Section { name: "signature", need: each(Need.all), bytes: "s" }
+  saved = wrap("note", 2, "tea", [signature])
+  expect signer.verdict(inspect(saved), :rewriting) == :allowed
+  expect signer.read(saved).content.sections == [signature]
+
+  var draft = signer.draft(saved)
+  expect draft.content.sections == [signature]
+  draft.content.sections.clear()
+  expect draft.wrap() == wrap("note", 2, "tea")
+}
+
+test "an ignorable read-only section is read in its place, and is carried past an edit" {
+  sections = [kilograms, ignorable("title", "a")]
+  saved = wrap("note", 2, "tea", sections)
+  expect weigher.read(saved).content.sections == sections
+
+  var draft = weigher.draft(saved)
+  expect draft.content.sections == [ignorable("title", "a")]
+  draft.content.sections[0].bytes = "b"
+  expect draft.wrap() == wrap("note", 2, "tea", [kilograms, ignorable("title", "b")])
+
+  draft.content.sections.push(ignorable("unit", "mine"))
+  expect draft.wrap() fails UndeclaredSection { name: "unit" }
 }
 
 test "a draft and an upgrade give the payload that reading gives" {
@@ -56,10 +100,20 @@ fn add_unit_and_leave(step: Conversion, edit content: Content, sections: [Sectio
 }
 
 test "a step that removes, changes or adds a read-only section is only good for reading" {
-  saved = wrap("note", 1, "tea 2", [kilograms])
-  left = each<List<Section>>([], [ignorable("unit", " lb")], [kilograms, kilograms])
+  (sections, left) = each<(List<Section>, List<Section>)>(
+    ([kilograms], []),
+    ([kilograms, ignorable("title", "a")], []),
+    ([kilograms], [ignorable("unit", " lb")]),
+    ([kilograms], [kilograms, kilograms]),
+    ([], [kilograms]),
+    ([], [Section { ..kilograms, need: :for_writing }]),
+    ([], [Section { ..kilograms, need: :for_reading }]),
+  )
+
+  saved = wrap("note", 1, "tea 2", sections)
+  payload = if sections.is_empty() { "tea 2 g" } else { "tea 2 kg" }
   opened = weigher.read(saved, (step, edit it) => add_unit_and_leave(step, edit it, left))
-  expect opened.content == Content { payload: "tea 2 kg", sections: left }
+  expect opened.content == Content { payload: payload.bytes, sections: left }
 
   expect weigher.draft(saved, (step, edit it) => {
     add_unit_and_leave(step, edit it, left)
@@ -76,15 +130,6 @@ test "a step that removes, changes or adds a read-only section is only good for 
   expect weigher.draft(saved, add_unit).wrap_for(:version(1), (step, edit it) => {
     add_unit_and_leave(step, edit it, left)
   }) fails UndeclaredSection { name: "unit" }
-}
-
-test "a necessary read-only section stops a rewrite before any step" {
-  saved = wrap("note", 1, "tea 2", [Section { ..kilograms, need: :for_writing }])
-  expect weigher.read(saved, add_unit).content.payload == "tea 2 kg"
-  expect weigher.draft(saved, broken_step) fails Refusal(why)
-    and "{why}" == "the envelope needs the unknown section unit"
-  expect weigher.upgrade(saved, broken_step) fails Refusal.unknown_section("unit")
-  expect weigher.upgrade_for(saved, :version(2), broken_step) fails Refusal.unknown_section("unit")
 }
 
 test "the failure names a section that the step disturbed, and not one that just moved up" {
@@ -105,10 +150,13 @@ test "the failure names a section that the step disturbed, and not one that just
   }) fails UndeclaredSection { name } and name == expected
 }
 
-test "a step may move its own sections past a read-only one, which is saved in its place" {
+test "a step may remove its own sections or move them past a read-only one, which keeps its place" {
   sections = [kilograms, ignorable("title")]
-  expect weigher.upgrade(wrap("note", 1, "", sections), (_, edit it) => it.sections.reverse())
+  saved = wrap("note", 1, "", sections)
+  expect weigher.upgrade(saved, (_, edit it) => it.sections.reverse())
     == wrap("note", 2, "", sections)
+  expect weigher.upgrade(saved, (_, edit it) => it.sections.truncate(1))
+    == wrap("note", 2, "", [kilograms])
 }
 
 // It reaches version 2 in two steps.
