@@ -13,16 +13,18 @@ fn sample_header() -> Header {
 
 fn sample() -> List<u8> { encode(sample_header(), "hi") }
 
-// Gives any bytes the right start and checksum, so that they reach the parser.
-fn sealed(body: [u8]) -> List<u8> {
-  var out = concat([preamble, body])
+fn small_sample() -> List<u8> { wrap("note", 1, "tea") }
+
+// Adds the right checksum to any bytes.
+fn sealed(bytes: [u8]) -> List<u8> {
+  var out = copy bytes
   out.put_be32(crc.crc32(0, out))
   out
 }
 
 fn sample_body() -> List<u8> {
   saved = sample()
-  copy saved[5..saved.size - 4]
+  copy saved[preamble.size..saved.size - checksum_size]
 }
 
 fn bytes_of(hex: Str) -> List<u8> {
@@ -71,18 +73,35 @@ test "a flipped bit is damage, wherever it is" {
   }
 }
 
-test "an envelope that's cut short or has more after it is refused" {
-  saved = sample()
-  expect decode([]) fails :not_an_envelope
-  for size in 1..saved.size { expect decode(saved[..size]) fails :damaged }
-  expect decode(saved + [0]) fails :damaged
+test "an envelope with any one byte changed is damaged" {
+  expect small_sample().size == 44
+  for at in 0..44 {
+    for byte in u8(0)..=255 {
+      var saved = small_sample()
+      if saved[at] == byte { continue }
+      saved[at] = byte
+      expect inspect(saved) fails :damaged
+    }
+  }
+}
+
+test "a damaged envelope isn't taken for something else, whatever its size" {
+  var saved = wrap("note", 3, List.filled(each(1, 5000), u8(0)))
+  saved[saved.size - 5] = 1
+  expect inspect(saved) fails :damaged
+}
+
+test "an envelope that's cut to any length but 0, or has more after it, is damaged" {
+  saved = each(sample(), small_sample())
+  for size in 1..saved.size { expect inspect(saved[..size]) fails :damaged }
+  expect inspect(saved + [0]) fails :damaged
 }
 
 test "a cut is refused even where the payload holds the checksum of what's before it" {
   header = sample_header()
-  start = encode(header, [0; 8])
-  payload_at = start.size - 12
-  cut = sealed(start[5..payload_at])
+  blank = encode(header, [0; 8])
+  payload_at = blank.size - 8 - checksum_size
+  cut = sealed(blank[..payload_at])
   saved = encode(header, cut[payload_at..] + [1, 2, 3, 4])
   expect saved.starts_with(cut) and decode(saved) succeeds
   expect decode(cut) fails :malformed
@@ -90,8 +109,11 @@ test "a cut is refused even where the payload holds the checksum of what's befor
 
 test "a right checksum doesn't excuse a body of the wrong length" {
   body = sample_body()
-  for size in 0..body.size { expect decode(sealed(body[..size])) fails :malformed }
-  expect decode(sealed(body + [0])) fails :malformed
+  for size in 0..body.size {
+    expect decode(sealed(preamble + body[..size])) fails :malformed
+  }
+
+  expect decode(sealed(preamble + body + [0])) fails :malformed
 }
 
 test "a right checksum doesn't excuse a bad field" {
@@ -105,13 +127,13 @@ test "a right checksum doesn't excuse a bad field" {
 
   var body = sample_body()
   body[at] = u8(byte)
-  expect decode(sealed(body)) fails :malformed
+  expect decode(sealed(preamble + body)) fails :malformed
 }
 
 test "whatever is accepted encodes to the same bytes" (changes: [(u8, u8)]) {
   var body = sample_body()
   for (at, byte) in changes { body[Int(at) % body.size] = byte }
-  saved = sealed(body)
+  saved = sealed(preamble + body)
   found = decode(saved) catch :malformed { return }
   expect encode(found.header, found.payload) == saved
 }
@@ -126,4 +148,27 @@ test "a revision or a wrong first byte is only judged where there's room for a c
   )
 
   expect inspect(bytes_of(hex)) fails why and "{why}" == words
+}
+
+// Changes a byte, and works the checksum out again.
+fn resealed(at: Size, byte: u8) -> List<u8> {
+  var saved = small_sample()
+  saved[at] = byte
+  sealed(saved[..saved.size - checksum_size])
+}
+
+test "other data and other revisions aren't taken for damaged envelopes" {
+  png: List<u8> = [0x89, 0x50, 0x4e, 0x47, 0x0d, 0x0a, 0x1a, 0x0a]
+  other = each<List<u8>>([], "tea", png, png[..2], resealed(0, 0x88))
+  expect inspect(other) fails :not_an_envelope
+  expect inspect(resealed(4, 2)) fails :unknown_revision(2)
+}
+
+test "a wrong preamble with other damage too is judged by that preamble" {
+  (first, second) = each((0, 1), (3, 4), (0, 20), (4, 20), (4, 43))
+  var saved = small_sample()
+  saved[first] ^= 2
+  saved[second] ^= 2
+  expected: Invalid = if first == 4 { :unknown_revision(3) } else { :not_an_envelope }
+  expect inspect(saved) fails problem and problem == expected
 }

@@ -1,7 +1,25 @@
-import envelope { MemberWouldRefuse, Reader, Refusal, Section, UndeclaredSection, wrap }
+import envelope {
+  Invalid, LossNotAllowed, MemberWouldRefuse, NoConverter, Reader, Refusal, Section,
+  UndeclaredSection, lossless, lossy, wrap,
+}
 import ./helpers { ignorable, reading }
 
 const notes = Reader { kind: "note", versions: [2] }
+
+test "each failure says what went wrong" {
+  expect "{Invalid.not_an_envelope}" == "the bytes aren't an envelope"
+  expect "{Invalid.unknown_revision(2)}" == "the envelope's layout has the unknown revision 2"
+  expect "{Invalid.damaged}" == "the envelope is damaged or cut short"
+  expect "{Invalid.malformed}" == "the envelope was written wrongly"
+  expect "{Refusal.wrong_kind("song")}" == "the envelope holds another kind of payload, song"
+  expect "{Refusal.unknown_section("index")}" == "the envelope needs the unknown section index"
+  expect "{Refusal.no_route(4)}" == "no conversions lead from version 4 to one that can be used"
+  expect "{UndeclaredSection { name: "new" }}" == "the reader doesn't declare the section new"
+  expect "{NoConverter { step: lossless(1, 2) }}"
+    == "no function was given to convert version 1 to version 2"
+  expect "{LossNotAllowed { step: lossy(3, 2) }}"
+    == "converting version 3 to version 2 may lose data, and the call doesn't allow that"
+}
 
 test "a kind's line feed is shown as an escape, and the refusal holds it as it is" {
   expect notes.read(wrap("x\nforged line", 2, "tea")) fails Refusal(why)
