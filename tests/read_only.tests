@@ -1,7 +1,11 @@
 import envelope {
   Content, Conversion, Need, Reader, Refusal, Section, UndeclaredSection, inspect, lossless, wrap,
 }
+import random
 import ./helpers { broken_step, editor, ignorable }
+import ./model/cases { names }
+import ./model/drawing { some_read_only_case }
+import ./model/plain { disturbed_names }
 
 // It can check a signature and use a unit, but can't write either.
 const weigher = Reader {
@@ -203,4 +207,56 @@ test "a draft opens with a step's undeclared section, and is saved once that's r
 
   draft.content.sections.clear()
   expect draft.wrap() == wrap("note", 2, "tea", [unit]) and draft.wrap().size == 65
+}
+
+// Returns every list of up to four of these.
+fn short_lists(items: [Section]) -> List<List<Section>> {
+  var lists: List<List<Section>> = [[]], longest: List<List<Section>> = [[]]
+  for _ in 0..4 {
+    longest = longest.flat_map(list => items.map(item => list + [item]))
+    lists.extend(longest)
+  }
+
+  lists
+}
+
+test "any change to a few read-only sections stops a draft, and a section at fault is named" {
+  reader = Reader {
+    kind: "note",
+    versions: [1],
+    read_only_sections: names,
+    conversions: [lossless(0, 1)],
+  }
+
+  lists = short_lists([ignorable(""), ignorable("tag"), ignorable("tag", "a"), ignorable("tags")])
+  for before in lists {
+    saved = wrap("note", 0, "", before)
+    for after in lists {
+      _ = reader.draft(saved, (_, edit it) => it.sections = after) catch UndeclaredSection(why) {
+        expect disturbed_names(before, after).has(why.name)
+        continue
+      }
+
+      expect before == after
+    }
+  }
+}
+
+// Whatever a step could depend on shows in the payload that this one leaves.
+fn record_given(step: Conversion, edit content: Content) {
+  content.payload.extend("{step} {content.sections}")
+}
+
+test "by the same steps, a draft and an upgrade give the payload that reading gives" (seed: u64) {
+  var rng = random.new(seed)
+  for _ in 0..10 {
+    case = some_read_only_case(edit rng)
+
+    // With no read-only versions, both purposes have the same route.
+    reader = Reader { ..case.reader, read_only_versions: [] }
+    if reader.verdict(case.header(), :reading) is :refused(_) { continue }
+    shown = reader.read(case.saved(), record_given)
+    expect reader.draft(case.saved(), record_given, true).content.payload == shown.content.payload
+    expect reader.read(reader.upgrade(case.saved(), record_given, true)).content == shown.content
+  }
 }
