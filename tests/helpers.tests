@@ -59,6 +59,9 @@ pub fn ignorable(name: Str, bytes: [u8] = []) -> Section {
   Section { name, need: :ignorable, bytes }
 }
 
+// None of these readers knows this section.
+pub const color = ignorable("color", "green")
+
 // Leaves a mark of each step in the payload.
 pub fn mark_step(step: Conversion, edit content: Content) {
   content.payload.extend(" {step.from}>{step.to}")

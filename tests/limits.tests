@@ -22,9 +22,9 @@ const undo = sized("undo", 40)
 const thumb = sized("thumb", 100)
 const tags = sized("tags", 200, :for_writing)
 
-fn tea(sections: [Section]) -> List<u8> { wrap("list", 3, "tea", sections) }
+fn list_with(sections: [Section]) -> List<u8> { wrap("list", 3, "tea", sections) }
 
-fn draft_of(sections: [Section]) -> Draft { saver.draft(tea(sections)) }
+fn draft_of(sections: [Section]) -> Draft { saver.draft(list_with(sections)) }
 
 test "a save that fits, even exactly, is the same as with no limit" {
   draft = draft_of([undo, thumb, tags])
@@ -36,10 +36,12 @@ test "a save that fits, even exactly, is the same as with no limit" {
 test "the largest ignorable section goes first, and no more go than it takes" {
   draft = draft_of([undo, thumb, tags])
   one = draft.wrap_within(each(447, 326))
-  expect one == Fitted { bytes: tea([undo, tags]), left_out: ["thumb"] } and one.bytes.size == 326
+  expect one == Fitted { bytes: list_with([undo, tags]), left_out: ["thumb"] }
+    and one.bytes.size == 326
 
   two = draft.wrap_within(each(325, 265))
-  expect two == Fitted { bytes: tea([tags]), left_out: ["thumb", "undo"] } and two.bytes.size == 265
+  expect two == Fitted { bytes: list_with([tags]), left_out: ["thumb", "undo"] }
+    and two.bytes.size == 265
 }
 
 test "a save that can't fit says how small it could be, and leaves the draft as it was" {
@@ -64,7 +66,7 @@ test "a name counts toward a section's size, and of two as large the later goes"
 }
 
 test "a name is measured in bytes, and not in characters" {
-  saved = tea([sized("éé", 0), sized("abc", 0)])
+  saved = list_with([sized("éé", 0), sized("abc", 0)])
   draft = Reader { ..saver, sections: ["éé", "abc"] }.draft(saved)
   expect draft.wrap_within(saved.size - 1).left_out == ["éé"]
 }
@@ -75,21 +77,22 @@ test "sections that share a name go one by one, each by its own need" {
   expect draft.wrap().size == 479
 
   fitted = draft.wrap_within(300)
-  expect fitted == Fitted { bytes: tea([tags, sized("undo", 10)]), left_out: ["thumb", "undo"] }
+  expect fitted
+    == Fitted { bytes: list_with([tags, sized("undo", 10)]), left_out: ["thumb", "undo"] }
   expect fitted.bytes.size == 296
 
   needed = sized("undo", 50, each(Need.for_writing, Need.for_reading))
-  expect draft_of([undo, needed, undo]).wrap_within(tea([needed]).size)
-    == Fitted { bytes: tea([needed]), left_out: ["undo", "undo"] }
+  expect draft_of([undo, needed, undo]).wrap_within(list_with([needed]).size)
+    == Fitted { bytes: list_with([needed]), left_out: ["undo", "undo"] }
 }
 
 test "an unknown or read-only section is never left out, and keeps its place" {
   other = sized(each("color", "preview"), 500)
   draft = draft_of([thumb, other, undo, tags])
   expect draft.wrap_within(draft.wrap().size - 1)
-    == Fitted { bytes: tea([other, undo, tags]), left_out: ["thumb"] }
+    == Fitted { bytes: list_with([other, undo, tags]), left_out: ["thumb"] }
   expect draft.wrap_within(448) fails TooLarge { needed, limit: 448 }
-    and needed == tea([other, tags]).size
+    and needed == list_with([other, tags]).size
 }
 
 test "a limit moves no section, but removing one from the draft moves the later ones up" {
@@ -179,7 +182,7 @@ test "every other failure of a save comes before its limit" {
 }
 
 test "a limit gives no consent to a lossy step" {
-  draft = Reader { ..saver, conversions: [lossy(3, 2)] }.draft(tea([undo, thumb, tags]))
+  draft = Reader { ..saver, conversions: [lossy(3, 2)] }.draft(list_with([undo, thumb, tags]))
   expect draft.wrap_for_within(:version(2), each(0, 448), broken_step) fails LossNotAllowed(_)
   expect draft.wrap_for_within(:version(2), 448, mark_step, allow_loss: true).left_out == ["thumb"]
 }

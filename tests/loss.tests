@@ -1,15 +1,13 @@
 import envelope {
   Content, Conversion, LossNotAllowed, Reader, Refusal, Route, Section, lossless, lossy, wrap,
 }
-import ./helpers { broken_step, ignorable, mark_step }
+import ./helpers { broken_step, color, ignorable, mark_step }
 
 fn list_reader(more: [Conversion] = []) -> Reader {
   Reader { kind: "list", versions: [2], conversions: [lossless(1, 2), lossy(3, 2)] + more }
 }
 
-fn newer_list() -> List<u8> {
-  wrap("list", 3, "tea:2|milk:1", [ignorable("color", "green")])
-}
+fn newer_list() -> List<u8> { wrap("list", 3, "tea:2|milk:1", [color]) }
 
 fn drop_quantities(_step: Conversion, edit content: Content) {
   content.payload = content.payload.split('|').map(item => copy item.cut(':').0).join("|")
@@ -31,7 +29,7 @@ test "a lossy rewrite is stopped by default, and its converter isn't called" {
 
 test "a lossy rewrite goes ahead in a call that allows it, and not in the next" {
   reader = list_reader()
-  expected = wrap("list", 2, "tea|milk", [ignorable("color", "green")])
+  expected = wrap("list", 2, "tea|milk", [color])
   expect reader.upgrade(newer_list(), drop_quantities, allow_loss: true) == expected
   expect reader.draft(newer_list(), drop_quantities, allow_loss: true).wrap() == expected
   expect reader.upgrade(newer_list(), drop_quantities) fails LossNotAllowed(_)

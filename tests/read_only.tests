@@ -2,7 +2,7 @@ import envelope {
   Content, Conversion, Need, Reader, Refusal, Section, UndeclaredSection, inspect, lossless, wrap,
 }
 import random
-import ./helpers { broken_step, editor, ignorable }
+import ./helpers { broken_step, color, editor, ignorable }
 import ./model/cases { names }
 import ./model/drawing { some_read_only_case }
 import ./model/plain { disturbed_names }
@@ -17,7 +17,6 @@ const weigher = Reader {
 }
 
 const kilograms = ignorable("unit", " kg")
-const color = ignorable("color")
 
 fn add_unit(_step: Conversion, edit content: Content) {
   content.payload = concat([content.payload, content.section("unit") else " g"])

@@ -1,5 +1,5 @@
 import envelope { Content, NoConverter, Refusal, Section, UndeclaredSection, lossless, wrap }
-import ./helpers { Broken, ignorable, mark_step, note_reader, zip_step }
+import ./helpers { Broken, broken_step, ignorable, mark_step, note_reader, zip_step }
 
 test "a version that the reader understands is read as it is" {
   version = u32(each(2, 3))
@@ -31,8 +31,7 @@ test "a section is found only by its whole name" {
 
 test "a refused payload isn't shown to the conversions either" {
   saved = wrap("note", 0, "hi", [Section { name: "cipher", need: :for_reading }])
-  expect note_reader()
-    .read(saved, (step, edit _) => fail Broken { at: step }) fails Refusal.unknown_section("cipher")
+  expect note_reader().read(saved, broken_step) fails Refusal.unknown_section("cipher")
 }
 
 test "a section that guards writing lets an old version be read" {
@@ -42,9 +41,9 @@ test "a section that guards writing lets an old version be read" {
 
 test "a step that fails is the last one run, and the caller gets its failure" {
   var calls = 0
-  expect note_reader().read(wrap("note", 0, "hi"), (step, edit _) => {
+  expect note_reader().read(wrap("note", 0, "hi"), (step, edit content) => {
     calls += 1
-    fail Broken { at: step }
+    broken_step(step, edit content)
   }) fails Broken { at: step } and step == lossless(0, 1)
 
   expect calls == 1

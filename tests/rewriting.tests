@@ -1,5 +1,5 @@
 import envelope { Need, Refusal, Section, UndeclaredSection, inspect, lossless, lossy, wrap }
-import ./helpers { Broken, editor, ignorable, mark_step, note_reader, zip_step }
+import ./helpers { Broken, broken_step, editor, ignorable, mark_step, note_reader, zip_step }
 
 test "an upgrade runs the route, and carries unknown sections along" {
   sections = [ignorable("new", [0, 0xff]), ignorable("title", "T"), ignorable("new", "2")]
@@ -51,10 +51,7 @@ test "an unknown necessary section stops an edit and an upgrade, before any step
   section = Section { name: "index", need: each(Need.for_writing, Need.for_reading) }
   saved = wrap("note", u32(each(1, 3)), "hi", [section])
   expect note_reader().draft(saved) fails Refusal.unknown_section("index")
-  expect note_reader()
-    .upgrade(saved, (step, edit _) => fail Broken { at: step }) fails Refusal.unknown_section(
-      "index"
-    )
+  expect note_reader().upgrade(saved, broken_step) fails Refusal.unknown_section("index")
 }
 
 test "an old version isn't drafted as a new one when there's no converter" {
@@ -100,7 +97,7 @@ test "a conversion that fails halfway leaves the original, which can be tried ag
   saved = note_reader().upgrade(saved, (step, edit content) => {
     content.payload.clear()
     content.sections.clear()
-    if step.from == bad { fail Broken { at: step } }
+    if step.from == bad { broken_step(step, edit content) }
   }) catch Broken { at } {
     failed_at.push(at.from)
     saved

@@ -2,9 +2,9 @@ import envelope {
   Content, Draft, LossNotAllowed, NoConverter, Reader, Refusal, Section, UndeclaredSection,
   lossless, lossy, wrap,
 }
-import ./helpers { Broken, broken_step, ignorable, mark_step, newest, sample_targets, zip_step }
-
-const color = ignorable("color", "green")
+import ./helpers {
+  Broken, broken_step, color, ignorable, mark_step, newest, sample_targets, zip_step,
+}
 
 fn edited_list(allow_loss: Bool = false) -> Draft {
   var draft = newest.draft(wrap("list", 2, "tea", [color]), mark_step, allow_loss)
@@ -60,7 +60,7 @@ test "a step that fails ends the save, which can be tried again" {
   draft = edited_list()
   expect draft.wrap_for(:version(1), allow_loss: true, convert: (step, edit content) => {
     content.payload.clear()
-    if step.to == 1 { fail Broken { at: step } }
+    if step.to == 1 { broken_step(step, edit content) }
   }) fails Broken { at } and at == lossy(2, 1)
 
   expect draft.content == Content { payload: "tea 2>3 jam" }

@@ -2,7 +2,9 @@ import envelope {
   Invalid, LossNotAllowed, Reader, Refusal, Section, UndeclaredSection, inspect, lossless, lossy,
   wrap,
 }
-import ./helpers { Broken, broken_step, ignorable, mark_step, newest, sample_targets, zip_step }
+import ./helpers {
+  Broken, broken_step, color, ignorable, mark_step, newest, sample_targets, zip_step,
+}
 
 test "a reader that writes two versions can move a file between them" {
   both = Reader { kind: "list", versions: [1, 2], conversions: [lossless(1, 2)] }
@@ -28,12 +30,12 @@ test "an upgrade needs no route to a listed version" {
 }
 
 test "an upgrade for a version needs consent to a lossy route, and asking doesn't" {
-  saved = wrap("list", 3, "tea", [ignorable("color", "green")])
+  saved = wrap("list", 3, "tea", [color])
   expect newest.route_for(inspect(saved), :version(1)).steps == [lossless(3, 2), lossy(2, 1)]
   expect newest.upgrade_for(saved, :version(1), broken_step) fails LossNotAllowed { step }
     and step == lossy(2, 1)
   expect newest.upgrade_for(saved, :version(1), mark_step, allow_loss: true)
-    == wrap("list", 1, "tea 3>2 2>1", [ignorable("color", "green")])
+    == wrap("list", 1, "tea 3>2 2>1", [color])
 }
 
 test "a version that can't be reached is refused, with the saved one" {
