@@ -1,22 +1,9 @@
 #!/bin/sh
-# Adds the package to a new project, as README.md says to, and runs programs there. The compiler
-# treats an added package differently from one that's in the same folder, so tests/ can't do this.
+# Runs programs in a new project that has added the package. The compiler treats an added package
+# differently from one that's in the same folder, so tests/ can't do this.
 set -eu
 
-package=$PWD
-folder=$(mktemp -d)
-trap 'rm -rf "$folder"' EXIT
-stet new "$folder/user" tool empty >/dev/null
-cd "$folder/user"
-stet add "$package" vendor/envelope >/dev/null
-
-# Runs src/main.stet, which has to print $1.
-expect_output() {
-  printed=$(stet run src/main.stet) && [ "$printed" = "$1" ] && return
-  echo "This should print '$1', and printed '$printed':"
-  cat src/main.stet
-  exit 1
-}
+. test/new_project.sh
 
 # A function that lists no failures has to be able to make the call $1, which gives $2. Each call
 # has a program to itself, since one call can work out failures that another would be missing.
@@ -34,7 +21,7 @@ fn call(saved: [u8]) -> Int { $1 }
 
 fn main() { Console.print("{call(envelope.wrap("note", 1, "tea"))}") }
 END
-  expect_output "$2"
+  expect_output "$2" stet run src/main.stet
 }
 
 expect_call 'envelope.inspect(saved).version' 1
@@ -58,4 +45,4 @@ expect_call 'notes.draft(saved).wrap_for_within(:version(1), 44, convert, true).
 sed -n '/^```stet$/,/^```$/p' "$package/README.md" | grep -v '^```' >src/main.stet
 expect_output 'tea
 milk
-version 2, with color'
+version 2, with color' stet run src/main.stet

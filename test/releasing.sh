@@ -3,21 +3,13 @@
 # release trusts less of the package's claims than its own proofs do, so they can't show this.
 set -eu
 
-package=$PWD
-folder=$(mktemp -d)
-trap 'rm -rf "$folder"' EXIT
-stet new "$folder/user" tool empty >/dev/null
-cd "$folder/user"
-stet add "$package" vendor/envelope >/dev/null
+. test/new_project.sh
 
 # Releases the program on standard input, which has to print $1.
 expect_release() {
   cat >src/main.stet
   stet release
-  printed=$(out/main) && [ "$printed" = "$1" ] && return
-  echo "This should print '$1', and printed '$printed':"
-  cat src/main.stet
-  exit 1
+  expect_output "$1" out/main
 }
 
 # Each has a program to itself, since what's proved for one call could help another.
