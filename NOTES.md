@@ -31,10 +31,7 @@ No target or limit gets round any of these.
   tells a line feed from a name that spells out `\u000a`.
 - Several sections may share a name. Each is judged by its own need, and `content.section` returns
   the first.
-- On rewriting, the reader's sections take the places of the known ones in order, and any more go at
-  the end.
-- A conversion may add a section that's in neither of the reader's lists, if it doesn't guard the
-  call's use. It's then in `content`, but it can't be written.
+- A step may add an unlisted section that's necessary for writing, if the call only reads.
 - The steps of a read may add, change or remove a read-only section.
 - A rewrite's read-only sections are compared only with each other, and only after the last step. So
   a step may move the reader's own past them, or change one that a later step puts back. But a step

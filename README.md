@@ -87,6 +87,13 @@ so they make the same payload. But the last step has to leave the read-only ones
 has added, changed, removed or reordered any, the call fails with `UndeclaredSection`, which names
 one of those. They're then taken out of a draft's `content`, and carried forward.
 
+A save puts the draft's sections in the places where the reader's own were, in order, and any more at
+the end. So removing one from a draft moves the later ones up, perhaps past another program's, which
+matters if a section applies to its neighbor.
+
+A draft can open and then fail to save, if a step added an ignorable section that the reader doesn't
+list. Remove that section from `draft.content` to save your edits.
+
 The route with the fewest lossy steps is chosen, and then the shortest. `read` takes a lossy route
 if there's no other. But `draft` and `upgrade` then fail with `LossNotAllowed`, which holds the
 first lossy `step`, before they run any. Ask your user about that file, and if they agree, call
@@ -120,11 +127,13 @@ start meets the target, no step is run, and `wrap_for` needs no `convert`. A los
 if the draft had been saved and read. The saver's sections are judged, and the unknown and read-only
 ones carried, as in any rewrite.
 
-An audience is met by any version that suits every `Member`, and the saver is only one if you list
-it. A version suits a member that has the envelope's kind, and can open that version for its
-`purpose`, as it is or by its own lossless conversions. Sections play no part in the choice, since
-steps may change them. But if a member would refuse the finished envelope, the save fails, and no
-other version is tried.
+An audience is met by any version that suits every `Member`. A version suits a member that has the
+envelope's kind, and can open that version for its `purpose`, as it is or by its own lossless
+conversions. Sections play no part in the choice, since steps may change them. But if a member would
+refuse the finished envelope, the save fails, and no other version is tried.
+
+The saver is only a member if you list it. Otherwise it may be unable to read its own save, as when
+it converts 2 to 1 but not 1 to 2.
 
 A save for a target fails with the first of these that applies. Members are counted from 0.
 
@@ -166,6 +175,9 @@ out one at a time until it does. The largest goes first, counting its name's byt
 of two as large, the later. Sections that share a name go one by one. The rest are unchanged and in
 the same order. This needs no `allow_loss`, and the draft keeps every section, so you can try again.
 
+If the first of two sections with one name is left out, `content.section` then finds the second, and
+`left_out` gives only the name, and not which one went.
+
 Only a section that's in the reader's `sections` can be left out. An unknown or read-only one is
 another program's, so it's carried forward even if it's ignorable, and counts toward the size.
 
@@ -192,13 +204,21 @@ the magic. Worse damage can't be told from other data: if two of the first five 
 one is and there's other damage too, you get `:not_an_envelope`, or `:unknown_revision` if the magic
 is whole. An empty file is `:not_an_envelope` too. Allow for that before you import such bytes.
 
+## Time and memory
+
 An envelope is handled whole, in memory, and an upgrade holds the payload three times: the original,
 the converted copy and the result. It holds a section's bytes up to five times, so put bulk in the
-payload. The sections are checked again after each step of a route, which also takes a pass over the
-names that the reader lists. A draft keeps a copy of its reader, and `wrap_for`
-converts a copy of its content. Each member of an audience takes a pass over the finished envelope's
-sections. A save with a limit first makes the whole envelope, and if that's too large, reads it back
-and writes the smaller one.
+payload. A save with a limit first makes the whole envelope, and if that's too large, reads it back
+and writes the smaller one. So it can hold the payload four times, an unknown section six times and
+a known one seven times.
+
+Opening an envelope gets slower with each conversion that the reader declares, even if none is run.
+A small one took about 0.2 µs to read with no conversions, 4 µs with 50 and 55 µs with 1,000, which
+you'd notice if you wrap each of millions of records.
+
+The sections are checked again after each step of a route, which may also take a pass over the names
+that the reader lists. A draft keeps a copy of its reader, and `wrap_for` converts a copy of its
+content. Each member of an audience takes a pass over the finished envelope's sections.
 
 ## What's proved
 

@@ -1,9 +1,10 @@
 // A shopping list program meets lists that were saved by its older and newer releases.
 //
 // Version 1 of a list has commas between its items, and version 2 has " | ". Version 3 puts a
-// quantity after each item, which this release can only throw away. So it asks before saving over
-// such a list. It can also read a list's signature, but can't sign one. A list that it shares
-// with the older release is saved in a version that both can rewrite.
+// quantity after each item, which this release can only throw away. That lossy step also splits an
+// item at a bare "|". So it asks before saving over such a list. It can also read a list's
+// signature, but can't sign one. A list that it shares with the older release is saved in a version
+// that both can rewrite.
 
 import codec
 import envelope { Content, Conversion, LossNotAllowed, Member, Reader, Section }
