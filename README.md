@@ -1,11 +1,20 @@
 # envelope
 
-Saved data outlives the program that wrote it. This Stet package wraps a payload in a checked header
-that gives its kind, its version and its extension sections. A program declares what it understands
-and which conversions it has, and the package decides whether it may read the payload, may rewrite
-it or must first upgrade it, and by which steps. It works on bytes, and does no input or output.
+Saved data outlives the program that wrote it. A newer release has to open the files of an older
+one, and an older release mustn't spoil those of a newer one. This Stet package does that
+bookkeeping. It works on bytes, and does no input or output.
 
-Add it to your project with `stet add PATH/TO/envelope vendor/envelope`. Then:
+You wrap your data, the *payload*, in an *envelope*. That adds a checksum, the *kind* of data, the
+*version* of its format, and any *sections*, which are named extras such as a color or a signature.
+To open an envelope, you describe your program in a `Reader`: the versions and sections that it
+knows, and the *conversions* that it has from one version to another. The package decides whether
+that reader may open the payload, and by which *route* of conversions. It calls your `convert`
+function for each *step* of the route, and wraps the result again when you save.
+
+## Opening, changing and saving
+
+Add the package to your project with `stet add PATH/TO/envelope vendor/envelope`. This program opens
+an old note, adds a line to it, and saves it in the current version.
 
 ```stet
 import vendor/envelope { Content, Conversion, Reader, Section }
@@ -38,10 +47,10 @@ fn main() {
 }
 ```
 
-This prints `tea`, `milk` and `version 2, with color`. demo/main.stet is a longer program, which
-meets verdicts, refusals and a lossy save that's stopped and then allowed, and saves a list for an
-older release. If you keep envelopes in files, replace them with `io.save`, so that a crash can't
-leave half of one.
+It prints `tea`, `milk` and `version 2, with color`, each on its own line. A *draft* is an envelope
+that's open for rewriting. If you keep envelopes in files, replace them with `io.save`, so that a
+crash can't leave half of one. demo/main.stet is a longer program, which is refused some lists, asks
+before it loses data, and saves for an older release.
 
 ## The calls
 
@@ -61,61 +70,76 @@ leave half of one.
 
 `read` and `draft` don't need a `convert` if the reader has no conversions. A call fails with
 `Invalid` for bad bytes, a `Refusal` where the verdict is one, or whatever your `convert` failed with.
-To write a section that you add, in a conversion or an edit, list it in the reader's `sections`.
-Otherwise writing it fails with `UndeclaredSection`, and so does a call as soon as a step adds an
-unknown one that guards that call's use.
 
 A failure's words are safe to log. Where they show a kind or a section's name, each character from
 U+0000 to U+001F or from U+007F to U+009F, and U+2028 and U+2029, appears as `\u` and four lowercase
 hex digits. The failure itself holds the exact text.
 
-A `Reader` lists the `versions` that it reads and writes, any `read_only_versions`, the names of the
-`sections` that it knows, any `read_only_sections`, and its `conversions`, each `lossless(from, to)`
-or `lossy(from, to)`. A read-only section, such as a signature that you can check but can't make, is
-known for reading, and unknown for rewriting or upgrading. A name that's in both lists is fully
-known. `content` has the payload and just the saved sections that are known for that use. The others
-go by their `need`:
+## Versions and routes
 
-| An unknown section that's | Reading | Rewriting or upgrading |
-|-|-|-|
-| `:ignorable` | allowed | allowed, and the section is carried forward |
-| `:for_writing` | allowed | refused |
-| `:for_reading` | refused | refused |
-
-Your steps get the same sections in a draft or an upgrade as in a read, including the read-only ones,
-so they make the same payload. But the last step has to leave the read-only ones as they were. If it
-has added, changed, removed or reordered any, the call fails with `UndeclaredSection`, which names
-one of those. They're then taken out of a draft's `content`, and carried forward.
-
-A save puts the draft's sections in the places where the reader's own were, in order, and any more at
-the end. So removing one from a draft moves the later ones up, perhaps past another program's, which
-matters if a section applies to its neighbor.
-
-A draft can open and then fail to save, if a step added an ignorable section that the reader doesn't
-list. Remove that section from `draft.content` to save your edits.
+A `Reader` lists the `versions` that it reads and writes, any `read_only_versions`, and its
+`conversions`. Declare each as `lossless(from, to)`, or as `lossy(from, to)` if it may lose something.
 
 The route with the fewest lossy steps is chosen, and then the shortest. `read` takes a lossy route
 if there's no other. But `draft` and `upgrade` then fail with `LossNotAllowed`, which holds the
 first lossy `step`, before they run any. Ask your user about that file, and if they agree, call
 again with `allow_loss: true`. To ask beforehand, look at the verdict's `route.is_lossy()`.
 
+## Sections
+
+A `Reader` lists the names of the `sections` that it can read and write, and any
+`read_only_sections`, such as a signature that it can check but can't make. A read-only section is
+*known* for reading, and unknown for rewriting or upgrading. A name that's in both lists is fully
+known. `content` has the payload and just the saved sections that are known for that use.
+
+Whoever writes a section gives it a `need`, which says what a program that doesn't know it may do.
+A section that isn't ignorable is *necessary*, and it *guards* each use that's refused here.
+
+| An unknown section that's | Reading, even through conversions | Rewriting or upgrading |
+|-|-|-|
+| `:ignorable` | allowed | allowed, and the section is carried forward |
+| `:for_writing` | allowed | refused |
+| `:for_reading` | refused | refused |
+
+To write a section that you add, in a step or an edit, list it in the reader's `sections`. Otherwise
+writing it fails with `UndeclaredSection`, and so does a call as soon as a step adds an unknown one
+that guards that call's use. So a draft can open and then fail to save, if a step added an ignorable
+section that the reader doesn't list. Remove it from `draft.content` to save your edits.
+
+Your steps get the same sections in a draft or an upgrade as in a read, including the read-only ones,
+so they make the same payload. But the last step has to leave the read-only ones as they were. If it
+has added, changed, removed or reordered any, the call fails with `UndeclaredSection`, which names
+one of those. Otherwise they're taken out of a draft's `content`, and carried forward.
+
+A save puts the content's sections in the places where the known ones were, in order, and any more at
+the end. So removing one from a draft moves the later ones up, perhaps past another program's, which
+matters if a section applies to its neighbor.
+
 ## Saving for other programs
 
-`draft.wrap()` and `upgrade` save a version that the saver writes, which may lock an older release
-out. To say who a save is for, give `wrap_for` or `upgrade_for` a `Target`:
+The *saver* is the reader that makes a save. `draft.wrap()` and `upgrade` save a version that it
+writes, which may lock an older release out. To say who a save is for, give `wrap_for` or
+`upgrade_for` a `Target`. That's either a named version or an *audience*, which is a list of other
+readers, its *members*, and what each has to be able to do.
 
 ```stet
 const older = Reader { kind: "note", versions: [1] }
-
-// `convert` has to handle this step back too.
 const newer = Reader { ..notes, conversions: notes.conversions + [envelope.lossless(2, 1)] }
 
+fn convert_either_way(step: Conversion, edit content: Content) {
+  match (step.from, step.to) {
+    (2, 1) => content.payload = content.payload.replace("\n", "\r\n")
+    else => convert(step, edit content)
+  }
+}
+
 fn add_jam(saved: [u8]) -> List<u8> {
-  var draft = newer.draft(saved, convert)
+  var draft = newer.draft(saved, convert_either_way)
   draft.content.payload.extend("\njam")
 
   // To name the version instead, the target would be :version(1).
-  draft.wrap_for(:audience([envelope.Member { reader: older, purpose: :rewriting }]), convert)
+  target = envelope.Target.audience([envelope.Member { reader: older, purpose: :rewriting }])
+  draft.wrap_for(target, convert_either_way)
 }
 ```
 
@@ -223,8 +247,8 @@ content. Each member of an audience takes a pass over the finished envelope's se
 ## What's proved
 
 These hold for any bytes, reader, target and limit, and for a `convert` that may change the content
-in any way, or fail. None of the calls in the table of calls, nor `draft.wrap`, can panic or run
-forever.
+in any way, or fail. The claims about `convert` are in converter_claims/, and the rest are beside the
+code. None of the calls in the table of calls, nor `draft.wrap`, can panic or run forever.
 
 - **What you wrap comes back,** from `inspect` and `read`, and no other bytes decode to it. An
   envelope with one byte changed is `:damaged`. So is one that's cut short but not empty, unless
@@ -232,21 +256,22 @@ forever.
   after it is refused.
 - **Only a reader that understands a payload gets it.** Neither you nor your steps get one of another
   kind, or with an unknown section that guards that use, even if a step added it. A reader that has
-  the kind, the necessary sections and any route isn't refused, and opens a version that it declared.
+  the kind, the necessary sections and any route isn't refused, and what it reads or drafts is in a
+  version that it declared.
 - **The best route is taken.** No other has fewer lossy steps, or as many and fewer in all. A lossy
   rewrite is stopped before any step, unless that call allows loss.
 - **The route's steps run once each, in order.** The first gets what it would in a read, each later
   one gets what the last left, and the result is what's returned or saved. After a step fails, no
   other runs, and you get that failure. No call can change your bytes, and no save your draft.
-- **Every save keeps the unknown and read-only sections,** unchanged and in order. An upgrade that
-  needs no step returns the same bytes.
+- **Every save keeps the unknown and read-only sections,** unchanged and in order. If no conversion
+  is needed, `upgrade` returns the same bytes.
 - **A save meets its target.** It's in the named version, or in one that suits every member. That no
   member is barred by a section is checked on every call.
 - **A save is within its limit,** and is the same as with no limit if that fits. Otherwise it only
   lacks ignorable sections that the reader can write, and it's only `TooLarge` if it wouldn't fit
   without all of those.
-- **A call only fails for a reason that's true,** and a failure's words have no line break or control
-  character.
+- **A call only fails for a reason that's true,** and no kind or section's name can put a line break
+  or a control character into a failure's words.
 
 ### Where the proofs stop
 
@@ -272,10 +297,11 @@ forever.
   edited or converted sections go among the unknown ones, which sections a limit leaves out, that no
   more go than it takes, and the names in `left_out`. It also covers the whole order of a save's
   failures, and which section is named when steps disturb the read-only ones or several bar a member.
-- `wrap_for_within` is proved to fit what one call of `wrap_for` gives. That it hands your `convert`
-  to that call, and passes its failures on, is only tested.
+- `wrap_for_within` is proved to fit what one call of `wrap_for` gives. That it runs your steps just
+  as `wrap_for` would, and passes that call's failures on, is only tested.
 - Examples test that `allow_loss` is false if it's left out, that `wrap_for` fails with `NoConverter`
-  if it needs a `convert` and has none, and the exact words of each failure.
+  if it needs a `convert` and has none, and the exact words of each failure, with every
+  character of Unicode.
 - Scripts test that another project can make each call, run the first example above and compile the
   others, and be released under `must not panic`. They also run a payload of 256 MiB, and a million
   sections, conversions and members.
