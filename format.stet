@@ -106,6 +106,8 @@ pub fn decode(saved: [u8]) -> Decoded fails Invalid {
 
   spec end = saved.size - checksum_size
   prove saved[preamble.size..end] == body_bytes(header, payload)
+
+  // The preamble and the body are all that the checksum covers.
   prove saved[..end] == preamble + saved[preamble.size..end]
   prove saved[end..] == big_endian_bytes(Int(crc.crc32_of(0, saved[..end])), checksum_size)
   Decoded { header, payload }

@@ -151,7 +151,6 @@ fn choose(sections: [Section], writable: [Text], whole_size: Size, limit: Int) -
   proof fixed_sections_stay(sections, stays, writable)
   order = leaving_order(sections, writable)
   for turn, at in order {
-    invariant stays.size == sections.size
     invariant every i in 0..stays.size { stays[i] == not order[..turn].has(i) }
     invariant size == bare_size + format.total_size(staying(sections, stays))
 
